@@ -1,0 +1,45 @@
+// Sets of contacts, held as 128-bit masks.
+
+import u128 { U128 }
+
+pub const max_contacts = 128
+
+// A contact's position in its design, counting from 0.
+pub type ContactNumber = Int where 0 <= it < max_contacts
+
+// Contact n is in the set if bit n is 1, counting from the lowest bit.
+pub data ContactSet { bits: U128 = u128.zero }
+
+pub const no_contacts = ContactSet {}
+
+// Returns false for a number that no contact can have.
+pub fn ContactSet.has(self, number: Int) -> Bool {
+  0 <= number < max_contacts and (@bits.shr(number).low & 1) == 1
+}
+
+pub fn ContactSet.including(self, number: ContactNumber) -> ContactSet {
+  ContactSet { bits: @bits.bit_or(U128 { low: 1 }.shl(number)) }
+}
+
+pub fn ContactSet.union(self, other: ContactSet) -> ContactSet {
+  ContactSet { bits: @bits.bit_or(other.bits) }
+}
+
+// Returns the contacts of this set that aren't in the other.
+pub fn ContactSet.difference(self, other: ContactSet) -> ContactSet {
+  ContactSet { bits: @bits.bit_and(other.bits.bit_not()) }
+}
+
+// Returns the contacts' numbers, lowest first.
+pub fn ContactSet.numbers(self) -> List<Int> {
+  var numbers = List<Int>()
+  for number in 0..max_contacts {
+    if @has(number) { numbers.push(number) }
+  }
+
+  numbers
+}
+
+ContactSet is Shown {
+  fn text(self) -> Text { "{@numbers()}" }
+}

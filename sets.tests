@@ -1,0 +1,30 @@
+fn set_of(numbers: [ContactNumber]) -> ContactSet {
+  var set = no_contacts
+  for number in numbers { set = set.including(number) }
+  set
+}
+
+test "contact n is bit n, in both halves of the mask" {
+  expect set_of([0, 63]).bits == U128 { low: 0x8000_0000_0000_0001 }
+  expect set_of([64, 127]).bits == U128 { high: 0x8000_0000_0000_0001 }
+}
+
+test "a set of one contact has no other" {
+  number = ContactNumber(each(0..128))
+  expect set_of([number]).numbers() == [Int(number)]
+}
+
+test "not even a full set has a number that's out of range" {
+  expect not ContactSet { bits: u128.max_value }.has(each(Int.min_value(), -1, 128, 192))
+}
+
+test "sets combine as lists of numbers do" (a: List<ContactNumber>, b: List<ContactNumber>) {
+  either = set_of(a).union(set_of(b))
+  only_first = set_of(a).difference(set_of(b))
+  for number in 0..max_contacts {
+    expect either.has(number) == (a.has(number) or b.has(number))
+    expect only_first.has(number) == (a.has(number) and not b.has(number))
+  }
+}
+
+expect "{set_of([127, 3, 64])}" == "[3, 64, 127]"
