@@ -5,16 +5,15 @@
 pub module
 
 import ./design
-import ./plain
+import ./fast
 import ./sets { no_contacts }
 import ./steps
-
-pub type ContactNumber = sets.ContactNumber
 
 pub const max_contacts = sets.max_contacts
 
 pub type Contact = design.Contact
 pub type Role = design.Role
+pub type ContactNumber = sets.ContactNumber
 pub type ContactSet = sets.ContactSet
 pub type Step = steps.Step
 
@@ -31,7 +30,7 @@ pub type Stroke { pub readonly insertion: List<Step> }
 // Sweeps a design's stroke. A contact's number is its position in the list.
 pub fn sweep(contacts: [Contact]) -> Stroke fails Refusal {
   if design.find_refusal(contacts) is some(refusal) { fail refusal }
-  Stroke { insertion: plain.find_steps(contacts) }
+  Stroke { insertion: fast.find_steps(contacts) }
 }
 
 // Returns the same steps, deepest first. Each gives the sets at its depth, which is the last one
