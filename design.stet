@@ -51,6 +51,9 @@ Refusal is Shown {
 
 // Returns why the design can't be used, or none if it's sound.
 pub fn find_refusal(contacts: [Contact]) -> Refusal? {
+  claim (result is none) == is_sound(contacts)
+  claim if result is some(refusal) { is_true_of(contacts, refusal) }
+
   if contacts.size > max_contacts {
     return :too_many_contacts(TooManyContacts { count: contacts.size })
   }
@@ -82,4 +85,53 @@ fn Contact.has_valid_lengths(self) -> Bool {
 
 fn is_ground(contacts: [Contact], number: Int) -> Bool {
   contacts.get(number) is some(contact) and contact.role is :ground
+}
+
+// The rest of this file defines the terms that claims use.
+
+pub spec fn lengths_fit(contact: Contact) -> Bool {
+  contact.touch_depth >= 0
+    and contact.wipe >= 0
+    and contact.touch_depth + contact.wipe <= Int.max_value()
+}
+
+pub spec fn names_a_ground(contacts: [Contact], number: Int) -> Bool {
+  0 <= number < contacts.size and contacts[number].role is :ground
+}
+
+// The design makes sense, though it may still have an early signal.
+pub spec fn is_well_formed(contacts: [Contact]) -> Bool {
+  contacts.size <= 128
+    and (every contact in contacts { lengths_fit(contact) })
+    and every contact in contacts {
+      if contact.role is :signal(ground) { names_a_ground(contacts, ground) }
+    }
+}
+
+pub spec fn is_sound(contacts: [Contact]) -> Bool {
+  is_well_formed(contacts) and every contact in contacts {
+    if contact.role is :signal(ground) {
+      contacts[ground].touch_depth + contacts[ground].wipe <= contact.touch_depth
+    }
+  }
+}
+
+// The design really has the fault that the refusal describes.
+pub spec fn is_true_of(contacts: [Contact], refusal: Refusal) -> Bool {
+  match refusal {
+    :too_many_contacts(fault) => fault.count == contacts.size and fault.count > 128
+    :bad_length(fault) =>
+      0 <= fault.contact < contacts.size and not lengths_fit(contacts[fault.contact])
+    :not_a_ground(fault) => depends_on(contacts, fault.signal, fault.ground)
+      and not names_a_ground(contacts, fault.ground)
+    :early_signal(fault) => depends_on(contacts, fault.signal, fault.ground)
+      and names_a_ground(contacts, fault.ground)
+      and fault.shortfall > 0
+      and contacts[fault.signal].touch_depth + fault.shortfall
+        == contacts[fault.ground].touch_depth + contacts[fault.ground].wipe
+  }
+}
+
+pub spec fn depends_on(contacts: [Contact], signal: Int, ground: Int) -> Bool {
+  0 <= signal < contacts.size and contacts[signal].role is :signal(named) and named == ground
 }

@@ -18,15 +18,21 @@ pub fn ContactSet.has(self, number: Int) -> Bool {
 }
 
 pub fn ContactSet.including(self, number: ContactNumber) -> ContactSet {
+  claim every n in 0..max_contacts { result.has(n) == (@has(n) or n == number) }
+
   ContactSet { bits: @bits.bit_or(U128 { low: 1 }.shl(number)) }
 }
 
 pub fn ContactSet.union(self, other: ContactSet) -> ContactSet {
+  claim every n in 0..max_contacts { result.has(n) == (@has(n) or other.has(n)) }
+
   ContactSet { bits: @bits.bit_or(other.bits) }
 }
 
 // Returns the contacts of this set that aren't in the other.
 pub fn ContactSet.difference(self, other: ContactSet) -> ContactSet {
+  claim every n in 0..max_contacts { result.has(n) == (@has(n) and not other.has(n)) }
+
   ContactSet { bits: @bits.bit_and(other.bits.bit_not()) }
 }
 
@@ -42,4 +48,24 @@ pub fn ContactSet.numbers(self) -> List<Int> {
 
 ContactSet is Shown {
   fn text(self) -> Text { "{@numbers()}" }
+}
+
+pub proof fn same_members_are_equal(a: ContactSet, b: ContactSet) {
+  require every n in 0..max_contacts { a.has(n) == b.has(n) }
+  claim a == b
+
+  prove every n in 0..64 {
+    a.has(n) == has_bit(a.bits.low, n) and b.has(n) == has_bit(b.bits.low, n)
+  }
+
+  prove every n in 0..64 {
+    a.has(n + 64) == has_bit(a.bits.high, n) and b.has(n + 64) == has_bit(b.bits.high, n)
+  }
+
+  same_bits_are_equal(a.bits.low, b.bits.low)
+  same_bits_are_equal(a.bits.high, b.bits.high)
+}
+
+proof fn same_bits_are_equal(a: u64, b: u64) {
+  claim a == b or not every n in 0..64 { has_bit(a, n) == has_bit(b, n) } by bits
 }
