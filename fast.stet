@@ -1,9 +1,9 @@
 // The sweep that jumps from one change to the next, so its time doesn't depend on the stroke's
 // length.
 
-import ./design { Contact }
-import ./sets { ContactSet, no_contacts }
-import ./steps { Step }
+import ./design { Contact, is_well_formed }
+import ./sets { ContactSet, max_contacts, no_contacts }
+import ./steps { Step, changes_at, goes_deeper, has_step_at, is_right, is_sweep }
 
 // Contacts that begin to touch, and contacts that finish wiping, at one depth.
 type Change { depth: Int, touching: ContactSet = no_contacts, wiped: ContactSet = no_contacts }
@@ -14,27 +14,58 @@ const hash_bits = 6
 type Recent = [u8; 1 << hash_bits]
 
 pub fn find_steps(contacts: [Contact]) -> List<Step> {
-  var changes = list_changes(contacts)
-  changes.sort_by_int(change => change.depth)
+  proved require is_well_formed(contacts)
+  claim is_sweep(contacts, result)
+
+  changes = sorted_changes(contacts)
 
   var steps = List<Step>(), touching = no_contacts, wiped = no_contacts
   steps.reserve(changes.size)
   for at, change in changes {
+    invariant is_union(changes, at, touching, wiped)
+    invariant goes_deeper(steps)
+    invariant every step in steps {
+      is_right(contacts, step) and changes_at(contacts, step.depth)
+    }
+
+    invariant at == changes.size or every step in steps { step.depth < changes[at].depth }
+    invariant every k in 0..at {
+      has_step_at(steps, changes[k].depth)
+        or at < changes.size and changes[k].depth == changes[at].depth
+    }
+
     touching = touching.union(change.touching)
     wiped = wiped.union(change.wiped)
     if at + 1 == changes.size or changes[at + 1].depth != change.depth {
-      steps.push(Step { depth: change.depth, touching, wiped })
+      step = Step { depth: change.depth, touching, wiped }
+      proof union_is_right(contacts, changes, at + 1, step)
+      steps.push(step)
     }
   }
 
   steps
 }
 
+fn sorted_changes(contacts: [Contact]) -> List<Change> {
+  proved require is_well_formed(contacts)
+  claim are_changes_of(contacts, contacts.size, result) and is_in_order(result)
+
+  var changes = list_changes(contacts)
+  changes.sort_by_int(change => change.depth)
+  changes
+}
+
 // Most connectors have only a few lengths of pin, so contacts that share a depth are put in one
 // change, which leaves little to sort. A depth can still come up twice, if its hash collides.
 fn list_changes(contacts: [Contact]) -> List<Change> {
+  proved require is_well_formed(contacts)
+  claim are_changes_of(contacts, contacts.size, result)
+
   var changes = List<Change>(), recent: Recent = [0; 1 << hash_bits]
   for number, contact in contacts {
+    invariant changes.size <= 2 * number
+    invariant are_changes_of(contacts, number, changes)
+
     touch = find_or_add(edit changes, edit recent, contact.touch_depth)
     changes[touch].touching = changes[touch].touching.including(number)
 
@@ -47,11 +78,15 @@ fn list_changes(contacts: [Contact]) -> List<Change> {
 
 // Returns the position of a change at this depth.
 inline fn find_or_add(edit changes: List<Change>, edit recent: Recent, depth: Int) -> Size {
+  proved require changes.size < 2 * max_contacts
+  claim result < changes.size and changes[result].depth == depth
+  claim changes == old changes or changes == old changes + [Change { depth }]
+
   slot = hash(depth)
   guess = recent[slot]
   if guess < changes.size and changes[guess].depth == depth { return guess }
 
-  recent[slot] = u8(changes.size)  // There are at most two changes for each contact.
+  recent[slot] = u8(changes.size)
   changes.push(Change { depth })
   changes.size - 1
 }
@@ -59,4 +94,54 @@ inline fn find_or_add(edit changes: List<Change>, edit recent: Recent, depth: In
 // Fibonacci hashing, which spreads out evenly spaced depths.
 fn hash(depth: Int) -> Int {
   Int((u64.wrap(depth) *% 0x9e37_79b9_7f4a_7c15) >> (64 - hash_bits))
+}
+
+// The rest of this file is for the proofs.
+
+// Everything in this change really happens at its depth.
+spec fn is_genuine(contacts: [Contact], change: Change) -> Bool {
+  changes_at(contacts, change.depth) and every n in 0..max_contacts {
+    (if change.touching.has(n) {
+      n < contacts.size and contacts[n].touch_depth == change.depth
+    })
+      and (if change.wiped.has(n) {
+        n < contacts.size and contacts[n].touch_depth + contacts[n].wipe == change.depth
+      })
+  }
+}
+
+// The changes are all genuine, and leave out nothing about the first `count` contacts.
+spec fn are_changes_of(contacts: [Contact], count: Int, changes: [Change]) -> Bool {
+  (every change in changes { is_genuine(contacts, change) })
+    and (every n in 0..min(count, max_contacts) {
+      any change in changes { change.touching.has(n) }
+    })
+    and (every n in 0..min(count, max_contacts) {
+      any change in changes { change.wiped.has(n) }
+    })
+}
+
+spec fn is_in_order(changes: [Change]) -> Bool {
+  every j in 0..changes.size {
+    every i in 0..j { changes[i].depth <= changes[j].depth }
+  }
+}
+
+// The two sets are those of the first `count` changes, put together.
+spec fn is_union(changes: [Change], count: Int, touching: ContactSet, wiped: ContactSet) -> Bool {
+  0 <= count <= changes.size
+    and (every n in 0..max_contacts {
+      touching.has(n) == any k in 0..count { changes[k].touching.has(n) }
+    })
+    and (every n in 0..max_contacts {
+      wiped.has(n) == any k in 0..count { changes[k].wiped.has(n) }
+    })
+}
+
+// Putting together all the changes down to a depth gives the right sets for that depth.
+proof fn union_is_right(contacts: [Contact], changes: [Change], count: Int, step: Step) {
+  require are_changes_of(contacts, contacts.size, changes)
+  require is_union(changes, count, step.touching, step.wiped)
+  require every k in 0..changes.size { (k < count) == (changes[k].depth <= step.depth) }
+  claim is_right(contacts, step)
 }

@@ -1,6 +1,52 @@
-// What a sweep reports.
+// What a sweep reports, and what it means for that to be right.
 
-import ./sets { ContactSet }
+import ./design { Contact }
+import ./sets { ContactSet, max_contacts }
 
 // The contacts that are touching, and those that are fully wiped, at one depth.
 pub data Step { depth: Int, touching: ContactSet, wiped: ContactSet }
+
+pub spec fn is_touching(contacts: [Contact], number: Int, depth: Int) -> Bool {
+  0 <= number < contacts.size and contacts[number].touch_depth <= depth
+}
+
+pub spec fn is_wiped(contacts: [Contact], number: Int, depth: Int) -> Bool {
+  0 <= number < contacts.size and contacts[number].touch_depth + contacts[number].wipe <= depth
+}
+
+// The step's sets have just the contacts that they should at its depth.
+pub spec fn is_right(contacts: [Contact], step: Step) -> Bool {
+  every n in 0..max_contacts {
+    step.touching.has(n) == is_touching(contacts, n, step.depth)
+      and step.wiped.has(n) == is_wiped(contacts, n, step.depth)
+  }
+}
+
+// Some contact begins to touch, or finishes wiping, at this depth.
+pub spec fn changes_at(contacts: [Contact], depth: Int) -> Bool {
+  any contact in contacts {
+    contact.touch_depth == depth or contact.touch_depth + contact.wipe == depth
+  }
+}
+
+pub spec fn goes_deeper(steps: [Step]) -> Bool {
+  every j in 0..steps.size {
+    every i in 0..j { steps[i].depth < steps[j].depth }
+  }
+}
+
+pub spec fn has_step_at(steps: [Step], depth: Int) -> Bool {
+  any step in steps { step.depth == depth }
+}
+
+// There's one step, with the right sets, for each depth at which something changes, and no other.
+pub spec fn is_sweep(contacts: [Contact], steps: [Step]) -> Bool {
+  goes_deeper(steps)
+    and (every step in steps {
+      is_right(contacts, step) and changes_at(contacts, step.depth)
+    })
+    and every contact in contacts {
+      has_step_at(steps, contact.touch_depth)
+        and has_step_at(steps, contact.touch_depth + contact.wipe)
+    }
+}
