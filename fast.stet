@@ -2,8 +2,9 @@
 // length.
 
 import ./design { Contact, is_well_formed }
+import ./plain
 import ./sets { ContactSet, max_contacts, no_contacts }
-import ./steps { Step, changes_at, goes_deeper, has_step_at, is_right, is_sweep }
+import ./steps { Step, changes_at, goes_deeper, has_step_at, is_right, is_sweep, only_one_is_right }
 
 // Contacts that begin to touch, and contacts that finish wiping, at one depth.
 type Change { depth: Int, touching: ContactSet = no_contacts, wiped: ContactSet = no_contacts }
@@ -16,12 +17,20 @@ type Recent = [u8; 1 << hash_bits]
 pub fn find_steps(contacts: [Contact]) -> List<Step> {
   proved require is_well_formed(contacts)
   claim is_sweep(contacts, result)
+  claim same as plain.find_steps
 
   changes = sorted_changes(contacts)
 
   var steps = List<Step>(), touching = no_contacts, wiped = no_contacts
   steps.reserve(changes.size)
+  spec var checked = 0  // The plain sweep has these same steps after this many micrometres.
   for at, change in changes {
+    invariant checked >= 0 and steps == plain.find_steps.after(checked).steps
+    invariant at == changes.size or checked <= changes[at].depth
+    invariant every k in 0..at {
+      changes[k].depth < checked or at < changes.size and changes[k].depth == changes[at].depth
+    }
+
     invariant is_union(changes, at, touching, wiped)
     invariant goes_deeper(steps)
     invariant every step in steps {
@@ -39,8 +48,20 @@ pub fn find_steps(contacts: [Contact]) -> List<Step> {
     if at + 1 == changes.size or changes[at + 1].depth != change.depth {
       step = Step { depth: change.depth, touching, wiped }
       proof union_is_right(contacts, changes, at + 1, step)
+      proof only_one_is_right(contacts, step, plain.step_at(contacts, step.depth))
+
+      // The plain sweep finds nothing in the micrometres that this one jumps over.
+      prove every depth in checked..step.depth { not changes_at(contacts, depth) }
+      prove every depth in checked..step.depth + 1 { plain.find_steps.after(depth).steps == steps }
+
       steps.push(step)
+      spec checked = step.depth + 1
     }
+  }
+
+  prove every depth in checked..plain.find_steps.passes() { not changes_at(contacts, depth) }
+  prove every depth in checked..plain.find_steps.passes() + 1 {
+    plain.find_steps.after(depth).steps == steps
   }
 
   steps

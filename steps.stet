@@ -1,7 +1,7 @@
 // What a sweep reports, and what it means for that to be right.
 
 import ./design { Contact }
-import ./sets { ContactSet, max_contacts }
+import ./sets { ContactSet, max_contacts, same_members_are_equal }
 
 // The contacts that are touching, and those that are fully wiped, at one depth.
 pub data Step { depth: Int, touching: ContactSet, wiped: ContactSet }
@@ -49,4 +49,12 @@ pub spec fn is_sweep(contacts: [Contact], steps: [Step]) -> Bool {
       has_step_at(steps, contact.touch_depth)
         and has_step_at(steps, contact.touch_depth + contact.wipe)
     }
+}
+
+pub proof fn only_one_is_right(contacts: [Contact], a: Step, b: Step) {
+  require is_right(contacts, a), is_right(contacts, b), a.depth == b.depth
+  claim a == b
+
+  same_members_are_equal(a.touching, b.touching)
+  same_members_are_equal(a.wiped, b.wiped)
 }
