@@ -16,7 +16,11 @@ pub fn Contact.signal(touch_depth: Int, wipe: Int, ground: Int) -> Contact {
   Contact { touch_depth, wipe, role: :signal(ground) }
 }
 
-pub fn Contact.wiped_depth(self) -> Int { @touch_depth + @wipe }
+internal fn Contact.wiped_depth(self) -> Int {
+  proved require lengths_fit(self)
+
+  @touch_depth + @wipe
+}
 
 pub data TooManyContacts { count: Int }
 

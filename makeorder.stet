@@ -4,10 +4,12 @@
 
 pub module
 
+must not panic
+
 import ./design
 import ./fast
 import ./sets { no_contacts }
-import ./steps
+import ./steps { goes_deeper, is_sweep }
 
 pub const max_contacts = sets.max_contacts
 
@@ -26,16 +28,27 @@ pub type EarlySignal = design.EarlySignal
 // The stroke of a design that was accepted. It has a step for each depth at which either set
 // changes, shallowest first.
 pub type Stroke { pub readonly insertion: List<Step> }
+  claim goes_deeper(@insertion)
 
 // Sweeps a design's stroke. A contact's number is its position in the list.
 pub fn sweep(contacts: [Contact]) -> Stroke fails Refusal {
+  claim succeeds == design.is_sound(contacts)
+  claim if fails refusal { design.is_true_of(contacts, refusal) }
+  claim if succeeds { is_sweep(contacts, result.insertion) }
+  claim terminates
+
   if design.find_refusal(contacts) is some(refusal) { fail refusal }
   Stroke { insertion: fast.find_steps(contacts) }
 }
 
 // Returns the same steps, deepest first. Each gives the sets at its depth, which is the last one
 // at which they hold as the plug is pulled out.
-pub fn Stroke.withdrawal(self) -> List<Step> { @insertion.reversed() }
+pub fn Stroke.withdrawal(self) -> List<Step> {
+  claim result.size == @insertion.size
+  claim every i, step in result { step == @insertion[result.size - 1 - i] }
+
+  @insertion.reversed()
+}
 
 // Returns the sets at any depth, whether or not they change there.
 pub fn Stroke.at(self, depth: Int) -> Step {

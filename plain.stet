@@ -47,6 +47,7 @@ pub fn step_at(contacts: [Contact], depth: Int) -> Step {
 }
 
 fn stroke_end(contacts: [Contact]) -> Int {
+  proved require is_well_formed(contacts)
   claim result >= 0
   claim every contact in contacts { contact.touch_depth + contact.wipe <= result }
 
