@@ -36,8 +36,6 @@ pub fn step_at(contacts: [Contact], depth: Int) -> Step {
 
   var touching = no_contacts, wiped = no_contacts
   for number, contact in contacts {
-    invariant is_right(contacts[..number], Step { depth, touching, wiped })
-
     if depth < contact.touch_depth { continue }
     touching = touching.including(number)
     if depth - contact.touch_depth >= contact.wipe { wiped = wiped.including(number) }

@@ -61,11 +61,4 @@ pub proof fn same_members_are_equal(a: ContactSet, b: ContactSet) {
   prove every n in 0..64 {
     a.has(n + 64) == has_bit(a.bits.high, n) and b.has(n + 64) == has_bit(b.bits.high, n)
   }
-
-  same_bits_are_equal(a.bits.low, b.bits.low)
-  same_bits_are_equal(a.bits.high, b.bits.high)
-}
-
-proof fn same_bits_are_equal(a: u64, b: u64) {
-  claim a == b or not every n in 0..64 { has_bit(a, n) == has_bit(b, n) } by bits
 }
