@@ -25,12 +25,14 @@ pub fn find_steps(contacts: [Contact]) -> List<Step> {
   steps.reserve(changes.size)
   spec var checked = 0  // The plain sweep has these same steps after this many micrometres.
   for at, change in changes {
+    // These follow the plain sweep's run.
     invariant checked >= 0 and steps == plain.find_steps.after(checked).steps
     invariant at == changes.size or checked <= changes[at].depth
     invariant every k in 0..at {
       changes[k].depth < checked or at < changes.size and changes[k].depth == changes[at].depth
     }
 
+    // These say that the steps are right, and that only the current depth may still lack one.
     invariant is_union(changes, at, touching, wiped)
     invariant goes_deeper(steps)
     invariant every step in steps {
