@@ -57,6 +57,7 @@ Refusal is Shown {
 pub fn find_refusal(contacts: [Contact]) -> Refusal? {
   claim (result is none) == is_sound(contacts)
   claim if result is some(refusal) { is_true_of(contacts, refusal) }
+  claim if result is some(refusal) { comes_first(contacts, refusal) }
 
   if contacts.size > max_contacts {
     return :too_many_contacts(TooManyContacts { count: contacts.size })
@@ -133,6 +134,23 @@ pub spec fn is_true_of(contacts: [Contact], refusal: Refusal) -> Bool {
       and fault.shortfall > 0
       and contacts[fault.signal].touch_depth + fault.shortfall
         == contacts[fault.ground].touch_depth + contacts[fault.ground].wipe
+  }
+}
+
+// None of the design's faults should have been reported ahead of this one.
+pub spec fn comes_first(contacts: [Contact], refusal: Refusal) -> Bool {
+  every other: Refusal {
+    if is_true_of(contacts, other) { rank(refusal) <= rank(other) }
+  }
+}
+
+// Faults are ordered by their kind, and then by their contact's number.
+spec fn rank(refusal: Refusal) -> (Int, Int) {
+  match refusal {
+    :too_many_contacts(_) => (0, 0)
+    :bad_length(fault) => (1, fault.contact)
+    :not_a_ground(fault) => (2, fault.signal)
+    :early_signal(fault) => (3, fault.signal)
   }
 }
 

@@ -21,6 +21,30 @@ test "of several early signals, the lowest-numbered is reported" {
   expect find_refusal(contacts) == early(1, 0, 10)
 }
 
+test "of several bad lengths, the lowest-numbered is reported" {
+  contacts = [Contact.ground(0, 5), Contact.signal(5, -1, 0), Contact.ground(-9, 5)]
+  expect find_refusal(contacts) == :bad_length(BadLength { contact: 1 })
+}
+
+test "of several bad grounds, the lowest-numbered signal's is reported" {
+  contacts = [Contact.ground(0, 5), Contact.signal(9, 0, 7), Contact.signal(5, 0, 1)]
+  expect find_refusal(contacts) == :not_a_ground(NotAGround { signal: 1, ground: 7 })
+}
+
+test "the kind of fault counts for more than the contact's number" {
+  var contacts: List<Contact> = [Contact.ground(0, 500), Contact.signal(490, 0, 0)]
+  expect find_refusal(contacts) == early(1, 0, 10)
+
+  contacts.push(Contact.signal(600, 0, 1))
+  expect find_refusal(contacts) == :not_a_ground(NotAGround { signal: 2, ground: 1 })
+
+  contacts.push(Contact.ground(0, -1))
+  expect find_refusal(contacts) == :bad_length(BadLength { contact: 3 })
+
+  contacts.grow_to(129, Contact.ground(0, 1))
+  expect find_refusal(contacts) == :too_many_contacts(TooManyContacts { count: 129 })
+}
+
 test "a design has up to 128 contacts" {
   expect find_refusal(List.filled(each(0, 1, 128), Contact.ground(0, 1))) is none
   expect find_refusal(List.filled(129, Contact.ground(0, 1)))

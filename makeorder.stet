@@ -34,6 +34,7 @@ pub type Stroke { pub readonly insertion: List<Step> }
 pub fn sweep(contacts: [Contact]) -> Stroke fails Refusal {
   claim succeeds == design.is_sound(contacts)
   claim if fails refusal { design.is_true_of(contacts, refusal) }
+  claim if fails refusal { design.comes_first(contacts, refusal) }
   claim if succeeds { is_sweep(contacts, result.insertion) }
   claim terminates
 
