@@ -9,10 +9,15 @@ pub type Role = ground | signal(Int)
 pub data Contact { touch_depth: Int, wipe: Int, role: Role }
 
 pub fn Contact.ground(touch_depth: Int, wipe: Int) -> Contact {
+  claim result.touch_depth == touch_depth and result.wipe == wipe and result.role is :ground
+
   Contact { touch_depth, wipe, role: :ground }
 }
 
 pub fn Contact.signal(touch_depth: Int, wipe: Int, ground: Int) -> Contact {
+  claim result.touch_depth == touch_depth and result.wipe == wipe
+  claim result.role is :signal(named) and named == ground
+
   Contact { touch_depth, wipe, role: :signal(ground) }
 }
 

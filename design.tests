@@ -63,9 +63,16 @@ test "a shortfall can be as large as an Int" {
 }
 
 test "a signal can't depend on a signal, itself or a missing contact" {
-  ground = each(1, 2, 3, -1)
+  ground = each(1, 2, 3, -1, 127, 128, 256, Int.min_value(), Int.max_value())
   contacts = [Contact.ground(0, 10), Contact.signal(0, 0, 0), Contact.signal(50, 0, ground)]
   expect find_refusal(contacts) == :not_a_ground(NotAGround { signal: 2, ground })
+}
+
+test "in a full design, 127 is the last number that a ground can have" {
+  grounds = List.filled(127, Contact.ground(0, 10))
+  expect find_refusal([Contact.signal(10, 0, 127)] + grounds) is none
+  expect find_refusal([Contact.signal(10, 0, 128)] + grounds)
+    == :not_a_ground(NotAGround { signal: 0, ground: 128 })
 }
 
 test "each refusal says what's wrong" {
