@@ -14,6 +14,8 @@ pub const no_contacts = ContactSet {}
 
 // Returns false for a number that no contact can have.
 pub fn ContactSet.has(self, number: Int) -> Bool {
+  claim result == (has_bit(@bits.low, number) or has_bit(@bits.high, number - 64))
+
   0 <= number < max_contacts and (@bits.shr(number).low & 1) == 1
 }
 
@@ -38,6 +40,11 @@ pub fn ContactSet.difference(self, other: ContactSet) -> ContactSet {
 
 // Returns the contacts' numbers, lowest first.
 pub fn ContactSet.numbers(self) -> List<Int> {
+  claim every n: Int { result.has(n) == @has(n) }
+  claim every j in 0..result.size {
+    every i in 0..j { result[i] < result[j] }
+  }
+
   var numbers = List<Int>()
   for number in 0..max_contacts {
     if @has(number) { numbers.push(number) }

@@ -9,6 +9,23 @@ test "contact n is bit n, in both halves of the mask" {
   expect set_of([64, 127]).bits == U128 { high: 0x8000_0000_0000_0001 }
 }
 
+test "each contact's bit is worth twice the one before" {
+  var worth = U128 { low: 1 }
+  for number in 0..max_contacts {
+    expect no_contacts.including(number).bits == worth
+    worth = worth.wrapping_add(worth)
+  }
+}
+
+test "the numbers of any mask add back up to it" (bits: U128) {
+  numbers = ContactSet { bits }.numbers()
+  expect numbers.is_sorted() and numbers.size == bits.count_ones()
+
+  var total = u128.zero
+  for number in numbers { total = total.wrapping_add(U128 { low: 1 }.shl(number)) }
+  expect total == bits
+}
+
 test "a set of one contact has no other" {
   number = ContactNumber(each(0..128))
   expect set_of([number]).numbers() == [Int(number)]
