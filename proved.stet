@@ -1,7 +1,7 @@
 // What a user of the package can rely on, stated about its public calls. This file is only here for
 // its proofs.
 
-import ./design { Contact }
+import ./design { Contact, Refusal }
 import ./makeorder { sweep }
 import ./plain
 import ./sets { ContactSet }
@@ -62,4 +62,19 @@ pub fn matches_every_micrometre(contacts: [Contact]) -> Bool {
   claim if succeeds { result }
 
   sweep(contacts).insertion == plain.find_steps(contacts)
+}
+
+// A set prints as the list of its contacts' numbers.
+pub proof fn set_prints_its_numbers(set: ContactSet) { claim "{set}" == "{set.numbers()}" }
+
+// A refusal's message has each of its numbers, unchanged and in the right place.
+pub proof fn refusal_prints_its_fault(refusal: Refusal) {
+  claim "{refusal}" == match refusal {
+    :too_many_contacts(fault) =>
+      "the design has {fault.count} contacts, and the most allowed is 128"
+    :bad_length(fault) => "contact {fault.contact} has a negative or overflowing depth or wipe"
+    :not_a_ground(fault) => "signal {fault.signal} depends on {fault.ground}, which isn't a ground"
+    :early_signal(fault) =>
+      "signal {fault.signal} touches {fault.shortfall} µm before ground {fault.ground} is wiped"
+  }
 }

@@ -45,3 +45,8 @@ test "sets combine as lists of numbers do" (a: List<ContactNumber>, b: List<Cont
 }
 
 expect "{set_of([127, 3, 64])}" == "[3, 64, 127]"
+
+test "a full set prints every contact" {
+  numbers = List.filled_by(128, n => "{n}").join(", ")
+  expect "{ContactSet { bits: u128.max_value }}" == "[{numbers}]"
+}
