@@ -1,7 +1,7 @@
 // What a user of the package can rely on, stated about its public calls. This file is only here for
 // its proofs.
 
-import ./design { Contact, Refusal }
+import ./design { Contact, Refusal, is_sound }
 import ./makeorder { sweep }
 import ./plain
 import ./sets { ContactSet }
@@ -22,29 +22,50 @@ spec fn is_safe(contacts: [Contact], step: Step) -> Bool {
   }
 }
 
+// The deeper step still has every contact that the shallower one had.
+spec fn loses_nothing(shallower: Step, deeper: Step) -> Bool {
+  contains(deeper.touching, shallower.touching) and contains(deeper.wiped, shallower.wiped)
+}
+
+// Every contact is touching and wiped.
+spec fn is_seated(contacts: [Contact], step: Step) -> Bool {
+  every n in 0..contacts.size { step.touching.has(n) and step.wiped.has(n) }
+}
+
 pub fn insert(contacts: [Contact]) -> List<Step> {
+  claim succeeds == is_sound(contacts)
   claim if succeeds {
     every step in result { is_safe(contacts, step) }
   }
 
   claim if succeeds {
     every j in 0..result.size {
-      every i in 0..j { contains(result[j].touching, result[i].touching) }
+      every i in 0..j { loses_nothing(result[i], result[j]) }
     }
+  }
+
+  claim if succeeds and contacts.size > 0 {
+    result.last() is some(deepest) and is_seated(contacts, deepest)
   }
 
   sweep(contacts).insertion
 }
 
 pub fn withdraw(contacts: [Contact]) -> List<Step> {
+  claim succeeds == is_sound(contacts)
   claim if succeeds {
     every step in result { is_safe(contacts, step) }
+  }
+
+  claim if succeeds and contacts.size > 0 {
+    result.first() is some(deepest) and is_seated(contacts, deepest)
   }
 
   sweep(contacts).withdrawal()
 }
 
 pub fn look_up(contacts: [Contact], depth: Int) -> Step {
+  claim succeeds == is_sound(contacts)
   claim if succeeds { result.depth == depth and is_right(contacts, result) }
   claim if succeeds { is_safe(contacts, result) }
 
@@ -53,15 +74,35 @@ pub fn look_up(contacts: [Contact], depth: Int) -> Step {
 
 pub fn push_deeper(contacts: [Contact], from: Int, to: Int) -> (Step, Step) {
   require from <= to
-  claim if succeeds { contains(result.1.touching, result.0.touching) }
+  claim succeeds == is_sound(contacts)
+  claim if succeeds { is_right(contacts, result.0) and result.0.depth == from }
+  claim if succeeds { is_right(contacts, result.1) and result.1.depth == to }
+  claim if succeeds { loses_nothing(result.0, result.1) }
 
   (look_up(contacts, from), look_up(contacts, to))
 }
 
 pub fn matches_every_micrometre(contacts: [Contact]) -> Bool {
+  claim succeeds == is_sound(contacts)
   claim if succeeds { result }
 
   sweep(contacts).insertion == plain.find_steps(contacts)
+}
+
+// A signal isn't called early for nothing. Had the plug been pushed in, it would have touched
+// without a wiped ground for just as many micrometres as the shortfall says.
+pub fn is_exposed_as_reported(contacts: [Contact], depth: Int) -> Bool {
+  claim result
+
+  _ = sweep(contacts) catch refusal {
+    :early_signal(fault) = refusal else return true
+    step = plain.step_at(contacts, depth)
+    start = contacts[fault.signal].touch_depth
+    is_exposed = step.touching.has(fault.signal) and not step.wiped.has(fault.ground)
+    return is_exposed == (start <= depth < start + fault.shortfall)
+  }
+
+  true
 }
 
 // A set prints as the list of its contacts' numbers.
