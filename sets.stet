@@ -20,6 +20,7 @@ pub fn ContactSet.has(self, number: Int) -> Bool {
 }
 
 pub fn ContactSet.including(self, number: ContactNumber) -> ContactSet {
+  claim result.has(number)
   claim every n in 0..max_contacts { result.has(n) == (@has(n) or n == number) }
 
   ContactSet { bits: @bits.bit_or(U128 { low: 1 }.shl(number)) }
