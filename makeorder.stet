@@ -47,12 +47,15 @@ pub fn sweep(contacts: [Contact]) -> Stroke fails Refusal {
 pub fn Stroke.withdrawal(self) -> List<Step> {
   claim result.size == @insertion.size
   claim every i, step in result { step == @insertion[result.size - 1 - i] }
+  claim terminates
 
   @insertion.reversed()
 }
 
 // Returns the sets at any depth, whether or not they change there.
 pub fn Stroke.at(self, depth: Int) -> Step {
+  claim terminates
+
   passed = @insertion.partition_point(step => step.depth <= depth)
   if passed == 0 {
     return Step { depth, touching: no_contacts, wiped: no_contacts }
