@@ -14,7 +14,7 @@
 6. Withdrawal is insertion in reverse.
 
 ## Other rules
-- A design with several faults is refused for one. Too many contacts comes first, then a bad length, then a bad ground, then an early signal. Among faults of one kind, the lowest-numbered contact's is reported.
+- A design with several faults is refused for one. Too many contacts comes first, then a bad length, then a bad ground, then an early signal. Among faults of one kind, the lowest-numbered contact's is reported. A bad ground or an early signal goes by the signal's number.
 - A signal can't stand in as another signal's ground.
 - A ground needn't have any signals, and may touch after signals that don't depend on it.
 - A design with no contacts is accepted, and has no steps.

@@ -49,12 +49,28 @@ demo/main.stet shows both directions and catches a refusal. Build it with `stet 
 In bench/main.stet, checking and sweeping 128 contacts takes about 2 µs with four lengths of pin, and 5 to 10 µs if they all differ, however long the stroke is.
 
 ## What's proved
-- A design is accepted exactly when it has none of the four faults above. A refusal names a fault that the design really has, and a shortfall is exact.
-- Insertion has one step for each depth at which something changes, in order, and no others. Each step's sets, and those from `at`, have just the contacts that are touching and wiped at that depth.
+Designs:
+- `Contact.ground` and `Contact.signal` make a contact with just the lengths, the role and the ground that you gave.
+- A design is accepted exactly when it has none of the four faults above. A refusal names a fault that the design really has.
+- Of several faults, too many contacts is reported first, then a bad length, a bad ground and an early signal. Within one kind it's the lowest-numbered contact's, which for the last two is the signal's.
+- A shortfall is exactly the distance for which the signal would have been touching without its ground wiped.
+
+Strokes:
+- Insertion has one step for each depth at which something changes, in order, and no others. Each step's sets, and those from `at`, have just the contacts that are touching and wiped at that depth. The last step has every contact, wiped.
 - In insertion, in withdrawal and from `at`, a signal is never in a set without its ground, already wiped, and the wiped set is inside the touching set.
-- The touching set at a deeper point contains the one at a shallower point.
+- Each set at a deeper point contains the same set at a shallower point.
 - Withdrawal is insertion in reverse.
 - The sweep, which jumps from one change to the next (fast.stet), gives the same steps as checking every micrometre (plain.stet).
-- `sweep` always ends, and no call panics. `including` takes only a number from 0 to 127, which is checked at run time where your program can't prove it.
 
-The proofs read sets through `has`. Its match with the bits of `bits`, `numbers()`, the printed text of sets and refusals, and which fault is reported when there are several are only tested.
+Reading the answer:
+- A set has contact n exactly when bit n of `bits` is 1, for all 128 bits. `including`, `union` and `difference` give just the contacts that they should.
+- `numbers()` lists just the set's contacts, once each and lowest first, and a set prints as that list does.
+- A refusal prints the sentence for its kind, with its own numbers in their places.
+
+No call panics, and `sweep`, `withdrawal`, `at` and `numbers` always end.
+
+## Where the proofs stop
+- **Checked at run time:** `including` takes only a number from 0 to 127. Where your program can't prove that, a number outside the range panics.
+- **Only tested:** the brackets and commas in a printed set, which come from how Stet prints a list; the value of `makeorder.max_contacts`; that other programs can use the public names; and the demo's output.
+- **Only measured:** the times above. A test does sweep a stroke as long as an Int, which a sweep that visited each micrometre would never finish.
+- **Assumed:** the claims of Stet's standard library, and that memory doesn't run out. The proofs are about the lengths that you give, so they allow nothing for tolerances or a tilted plug.
