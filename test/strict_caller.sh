@@ -1,6 +1,6 @@
 #!/bin/sh
-# A program that says `must not panic` can add this package and use it. That needs a project of its
-# own, since inside this one a guard may be proved from claims that a user's release doesn't use.
+# A program that says `must not panic` can add this package and use all of it. That needs a project
+# of its own, since in this one a guard may be proved from claims that a user's release doesn't use.
 set -e
 
 package=$PWD
@@ -15,11 +15,20 @@ stet add "$package" connectors/makeorder
 cat > src/main.stet <<'END'
 must not panic
 
-import connectors/makeorder { Contact }
+import connectors/makeorder { Contact, ContactNumber }
+
+// Makes every public call, on a design and numbers about which nothing is known.
+fn use_everything(contacts: [Contact], depth: Int, number: Int) -> Text {
+  stroke = makeorder.sweep(contacts) catch refusal { return "{refusal}" }
+  step = stroke.at(depth)
+  var set = step.touching.difference(step.wiped).union(step.wiped)
+  if ContactNumber.of(number) is some(valid) { set = set.including(valid) }
+  "{stroke.insertion} {stroke.withdrawal()} {set} {set.numbers()} {set.has(number)}"
+}
 
 fn main() {
-  stroke = makeorder.sweep([Contact.ground(200, 600), Contact.signal(800, 500, 0)])
-  Console.print("{stroke.insertion.size} steps")
+  [a, b, c] = Env.args().filter_map(arg => arg.to_int()) else return
+  Console.print(use_everything([Contact.ground(a, b), Contact.signal(a, b, c)], a, b))
 }
 END
 
