@@ -67,7 +67,7 @@ Reading the answer:
 - `numbers()` lists just the set's contacts, once each and lowest first, and a set prints as that list does.
 - A refusal prints the sentence for its kind, with its own numbers in their places.
 
-No call panics, and `sweep`, `withdrawal`, `at` and `numbers` always end.
+No call panics, so a program that says `must not panic` can use the package. `sweep`, `withdrawal`, `at` and `numbers` always end.
 
 ## Where the proofs stop
 - **Checked at run time:** `including` takes only a number from 0 to 127. Where your program can't prove that, a number outside the range panics.

@@ -22,7 +22,7 @@ pub fn Contact.signal(touch_depth: Int, wipe: Int, ground: Int) -> Contact {
 }
 
 internal fn Contact.wiped_depth(self) -> Int {
-  proved require lengths_fit(self)
+  require @has_valid_lengths()
 
   @touch_depth + @wipe
 }
@@ -63,13 +63,14 @@ pub fn find_refusal(contacts: [Contact]) -> Refusal? {
   claim (result is none) == is_sound(contacts)
   claim if result is some(refusal) { is_true_of(contacts, refusal) }
   claim if result is some(refusal) { comes_first(contacts, refusal) }
+  claim if result is none { is_within_limits(contacts) }
 
   if contacts.size > max_contacts {
     return :too_many_contacts(TooManyContacts { count: contacts.size })
   }
 
-  for number, contact in contacts {
-    if not contact.has_valid_lengths() { return :bad_length(BadLength { contact: number }) }
+  if contacts.find_where(contact => not contact.has_valid_lengths()) is some(number) {
+    return :bad_length(BadLength { contact: number })
   }
 
   for signal, contact in contacts {
@@ -87,6 +88,12 @@ pub fn find_refusal(contacts: [Contact]) -> Refusal? {
   }
 
   none
+}
+
+// Each contact has a bit in a set, and a wiped depth that fits an Int. Unlike is_well_formed, this
+// can go in a plain `require`, and so remove guards.
+pub fn is_within_limits(contacts: [Contact]) -> Bool {
+  contacts.size <= max_contacts and contacts.all(contact => contact.has_valid_lengths())
 }
 
 fn Contact.has_valid_lengths(self) -> Bool {

@@ -1,7 +1,7 @@
 // The sweep that jumps from one change to the next, so its time doesn't depend on the stroke's
 // length.
 
-import ./design { Contact, is_well_formed }
+import ./design { Contact, is_well_formed, is_within_limits }
 import ./plain
 import ./sets { ContactSet, max_contacts, no_contacts }
 import ./steps { Step, changes_at, goes_deeper, has_step_at, is_right, is_sweep, only_one_is_right }
@@ -15,6 +15,7 @@ const hash_bits = 6
 type Recent = [u8; 1 << hash_bits]
 
 pub fn find_steps(contacts: [Contact]) -> List<Step> {
+  require is_within_limits(contacts)
   proved require is_well_formed(contacts)
   claim is_sweep(contacts, result)
   claim same as plain.find_steps
@@ -70,6 +71,7 @@ pub fn find_steps(contacts: [Contact]) -> List<Step> {
 }
 
 fn sorted_changes(contacts: [Contact]) -> List<Change> {
+  require is_within_limits(contacts)
   proved require is_well_formed(contacts)
   claim are_changes_of(contacts, contacts.size, result) and is_in_order(result)
 
@@ -81,6 +83,7 @@ fn sorted_changes(contacts: [Contact]) -> List<Change> {
 // Most connectors have only a few lengths of pin, so contacts that share a depth are put in one
 // change, which leaves little to sort. A depth can still come up twice, if its hash collides.
 fn list_changes(contacts: [Contact]) -> List<Change> {
+  require is_within_limits(contacts)
   proved require is_well_formed(contacts)
   claim are_changes_of(contacts, contacts.size, result)
 
@@ -101,7 +104,7 @@ fn list_changes(contacts: [Contact]) -> List<Change> {
 
 // Returns the position of a change at this depth.
 inline fn find_or_add(edit changes: List<Change>, edit recent: Recent, depth: Int) -> Size {
-  proved require changes.size < 2 * max_contacts
+  require changes.size < 2 * max_contacts
   claim result < changes.size and changes[result].depth == depth
   claim changes == old changes or changes == old changes + [Change { depth }]
 
