@@ -67,7 +67,7 @@ Reading the answer:
 - `numbers()` lists just the set's contacts, once each and lowest first, and a set prints as that list does.
 - A refusal prints the sentence for its kind, with its own numbers in their places.
 
-No call panics, so a program that says `must not panic` can use the package. `sweep`, `withdrawal`, `at` and `numbers` always end.
+No call panics and every call ends, so a program that says `must not panic` and `must terminate` can use the package.
 
 ## Where the proofs stop
 - **Checked at run time:** `including` takes only a number from 0 to 127. Where your program can't prove that, a number outside the range panics.

@@ -1,6 +1,7 @@
 #!/bin/sh
-# A program that says `must not panic` can add this package and use all of it. That needs a project
-# of its own, since in this one a guard may be proved from claims that a user's release doesn't use.
+# A program that says `must not panic` and `must terminate` can add this package and use all of it.
+# That needs a project of its own, since in this one a guard may be proved from claims that a user's
+# release doesn't use.
 set -e
 
 package=$PWD
@@ -14,6 +15,7 @@ stet add "$package" connectors/makeorder
 
 cat > src/main.stet <<'END'
 must not panic
+must terminate
 
 import connectors/makeorder { Contact, ContactNumber }
 
