@@ -10,7 +10,7 @@ must terminate
 import ./design
 import ./fast
 import ./sets { no_contacts }
-import ./steps { goes_deeper, is_sweep }
+import ./steps { are_nested, goes_deeper, is_sweep }
 
 pub const max_contacts = sets.max_contacts
 
@@ -29,7 +29,7 @@ pub type EarlySignal = design.EarlySignal
 // The stroke of a design that was accepted. It has a step for each depth at which either set
 // changes, shallowest first.
 pub type Stroke { pub readonly insertion: List<Step> }
-  claim goes_deeper(@insertion)
+  claim goes_deeper(@insertion) and are_nested(@insertion)
 
 // Sweeps a design's stroke. A contact's number is its position in the list.
 pub fn sweep(contacts: [Contact]) -> Stroke fails Refusal {

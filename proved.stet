@@ -5,13 +5,7 @@ import ./design { Contact, Refusal, is_sound }
 import ./makeorder { sweep }
 import ./plain
 import ./sets { ContactSet }
-import ./steps { Step, is_right }
-
-spec fn contains(outer: ContactSet, inner: ContactSet) -> Bool {
-  every n: Int {
-    if inner.has(n) { outer.has(n) }
-  }
-}
+import ./steps { Step, contains, is_right, loses_nothing }
 
 // Wiped contacts are touching, and each signal that's touching has its ground, already wiped.
 spec fn is_safe(contacts: [Contact], step: Step) -> Bool {
@@ -20,11 +14,6 @@ spec fn is_safe(contacts: [Contact], step: Step) -> Bool {
       step.touching.has(ground) and step.wiped.has(ground)
     }
   }
-}
-
-// The deeper step still has every contact that the shallower one had.
-spec fn loses_nothing(shallower: Step, deeper: Step) -> Bool {
-  contains(deeper.touching, shallower.touching) and contains(deeper.wiped, shallower.wiped)
 }
 
 // Every contact is touching and wiped.

@@ -35,6 +35,25 @@ pub spec fn goes_deeper(steps: [Step]) -> Bool {
   }
 }
 
+pub spec fn contains(outer: ContactSet, inner: ContactSet) -> Bool {
+  every n: Int {
+    if inner.has(n) { outer.has(n) }
+  }
+}
+
+// The deeper step still has every contact that the shallower one had.
+pub spec fn loses_nothing(shallower: Step, deeper: Step) -> Bool {
+  contains(deeper.touching, shallower.touching) and contains(deeper.wiped, shallower.wiped)
+}
+
+// Wiped contacts are touching, and no later step lacks a contact that an earlier one had.
+pub spec fn are_nested(steps: [Step]) -> Bool {
+  every j in 0..steps.size {
+    contains(steps[j].touching, steps[j].wiped)
+      and every i in 0..j { loses_nothing(steps[i], steps[j]) }
+  }
+}
+
 pub spec fn has_step_at(steps: [Step], depth: Int) -> Bool {
   any step in steps { step.depth == depth }
 }
