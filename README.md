@@ -51,6 +51,7 @@ In bench/main.stet, checking and sweeping 128 contacts takes about 2 µs with fo
 ## What's proved
 Designs:
 - `Contact.ground` and `Contact.signal` make a contact with just the lengths, the role and the ground that you gave.
+- `makeorder.max_contacts` is 128.
 - A design is accepted exactly when it has none of the four faults above. A refusal names a fault that the design really has.
 - Of several faults, too many contacts is reported first, then a bad length, a bad ground and an early signal. Within one kind it's the lowest-numbered contact's, which for the last two is the signal's.
 - A shortfall is exactly the distance for which the signal would have been touching without its ground wiped.
@@ -71,6 +72,6 @@ No call panics and every call ends, so a program that says `must not panic` and 
 
 ## Where the proofs stop
 - **Checked at run time:** `including` takes only a number from 0 to 127. Where your program can't prove that, a number outside the range panics.
-- **Only tested:** the brackets and commas in a printed set, which come from how Stet prints a list; the value of `makeorder.max_contacts`; that other programs can use the public names; and the demo's output.
+- **Only tested:** the brackets and commas in a printed set, which come from how Stet prints a list; that other programs can use the public names; and the demo's output.
 - **Only measured:** the times above. A test does sweep a stroke as long as an Int, which a sweep that visited each micrometre would never finish.
 - **Assumed:** the claims of Stet's standard library, and that memory doesn't run out. The proofs are about the lengths that you give, so they allow nothing for tolerances or a tilted plug.

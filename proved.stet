@@ -94,6 +94,9 @@ pub fn is_exposed_as_reported(contacts: [Contact], depth: Int) -> Bool {
   true
 }
 
+// The limit that callers are told is the one that is_sound has.
+claim makeorder.max_contacts == 128
+
 // A set prints as the list of its contacts' numbers.
 pub proof fn set_prints_its_numbers(set: ContactSet) { claim "{set}" == "{set.numbers()}" }
 
