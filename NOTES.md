@@ -3,7 +3,9 @@
 ## Open questions
 - **May a signal touch at the very depth where its ground finishes wiping?** It may, since SPEC.md refuses only one that touches *before*. So a ground with no wipe may touch together with its signal. A designer who wants a margin adds it to the ground's wipe.
 - **Where does the stroke end?** SPEC.md gives no seated depth, so the stroke runs from 0 until the last contact is wiped. Nothing checks that the housing lets the plug go that far.
-- **Which depths does withdrawal report?** The same as insertion, deepest first, each with the sets *at* that depth. A contact lets go just short of the depth where it touched, so no step with empty sets ends the list.
+- **Which depths does withdrawal report?** The same as insertion, deepest first, each with the sets *at* that depth. A contact lets go just short of the depth where it touched, so no step with empty sets ends the list. The alternative is to report each change 1 µm shallower, with the sets that hold *after* it, as insertion does. That list would end with empty sets.
+- **May a depth be negative?** It's refused as a bad length, since the stroke starts at 0. A designer who measures from the housing's face, with pins that touch before it, has to shift every depth. The alternative is to start the stroke at the first touch.
+- **Should the check allow for tolerances or a tilted plug?** SPEC.md gives none, so it takes the lengths as exact, and accepts a design with no margin at all. The alternative is a margin that `sweep` demands between each ground and its signals.
 
 ## Rules that must always hold
 1. No reported set has a signal in it unless that signal's ground is there too, already wiped.

@@ -27,6 +27,8 @@ fn main() {
 
 A contact's number is its position in the list, from 0. It's touching from `touch_depth` on, and wiped from `touch_depth + wipe` on. Move the signal above to 650, and `sweep` fails with "signal 1 touches 150 µm before ground 0 is wiped".
 
+On withdrawal, a contact lets go just short of the *last* step that has it. Above, signal 1 lets go at 799, though the first step without it is at 200. Ground 0 lets go at 199, and no empty step follows.
+
 | Call | What it gives |
 |-|-|
 | `sweep(contacts)` | A `Stroke`, or it fails with a `Refusal` |
@@ -68,7 +70,7 @@ Reading the answer:
 - `numbers()` lists just the set's contacts, once each and lowest first, and a set prints as that list does.
 - A refusal prints the sentence for its kind, with its own numbers in their places.
 
-No call panics and every call ends, so a program that says `must not panic` and `must terminate` can use the package.
+No call panics and every call ends, so a program that says `must not panic` and `must terminate` can use the package. The one condition is on `including`, below.
 
 ## Where the proofs stop
 - **Checked at run time:** `including` takes only a number from 0 to 127. Where your program can't prove that, a number outside the range panics.
