@@ -29,7 +29,8 @@ internal fn Contact.wiped_depth(self) -> Int {
 
 pub data TooManyContacts { count: Int }
 
-// The contact's depth or wipe is negative, or their sum is too large for an Int.
+// The contact's depth, wipe or tolerance is negative, it may touch before depth 0, or it may finish
+// wiping at a depth that's too large for an Int.
 pub data BadLength { contact: Int }
 
 // What the signal names as its ground is another signal, or isn't in the design.
@@ -49,7 +50,8 @@ Refusal is Shown {
     match self {
       :too_many_contacts(fault) =>
         "the design has {fault.count} contacts, and the most allowed is {max_contacts}"
-      :bad_length(fault) => "contact {fault.contact} has a negative or overflowing depth or wipe"
+      :bad_length(fault) =>
+        "contact {fault.contact} has a negative or overflowing depth, wipe or tolerance"
       :not_a_ground(fault) =>
         "signal {fault.signal} depends on {fault.ground}, which isn't a ground"
       :early_signal(fault) =>
