@@ -98,7 +98,7 @@ pub fn is_within_limits(contacts: [Contact]) -> Bool {
   contacts.size <= max_contacts and contacts.all(contact => contact.has_valid_lengths())
 }
 
-fn Contact.has_valid_lengths(self) -> Bool {
+internal fn Contact.has_valid_lengths(self) -> Bool {
   @touch_depth >= 0 and 0 <= @wipe <= Int.max_value() - @touch_depth
 }
 

@@ -9,12 +9,14 @@ must terminate
 
 import ./design
 import ./fast
+import ./pins { drawn_part, find_pin_refusal }
 import ./sets { no_contacts }
 import ./steps { are_nested, goes_deeper, is_sweep }
 
 pub const max_contacts = sets.max_contacts
 
 pub type Contact = design.Contact
+pub type Pin = pins.Pin
 pub type Role = design.Role
 pub type ContactNumber = sets.ContactNumber
 pub type ContactSet = sets.ContactSet
@@ -41,6 +43,13 @@ pub fn sweep(contacts: [Contact]) -> Stroke fails Refusal {
 
   if design.find_refusal(contacts) is some(refusal) { fail refusal }
   Stroke { insertion: fast.find_steps(contacts) }
+}
+
+// Sweeps a design that has tolerances. It's refused if any part has an early signal, and otherwise
+// the stroke is the one that's drawn.
+pub fn sweep_pins(pins: [Pin]) -> Stroke fails Refusal {
+  if find_pin_refusal(pins) is some(refusal) { fail refusal }
+  Stroke { insertion: fast.find_steps(drawn_part(pins)) }
 }
 
 // Returns the same steps, deepest first. Each gives the sets at its depth, which is the last one

@@ -31,6 +31,13 @@ test "a caller can name every other refusal" {
   ) fails :too_many_contacts(TooManyContacts { count: 129 })
 }
 
+test "a contact has just its three fields, so a caller's patterns and printing don't change" {
+  contact = Contact.signal(800, 500, 0)
+  Contact { touch_depth, wipe, role } = contact
+  expect (touch_depth, wipe, role) == (800, 500, Role.signal(0))
+  expect "{contact}" == "Contact \{ touch_depth: 800, wipe: 500, role: signal(0) }"
+}
+
 test "a contact's number is from 0 to 127" {
   expect ContactNumber.of(each(0, 127)) is not none
   expect ContactNumber.of(each(-1, 128)) is none
