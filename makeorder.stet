@@ -10,6 +10,7 @@ must terminate
 import ./design
 import ./fast
 import ./pins { drawn_part, find_pin_refusal }
+import ./report
 import ./sets { no_contacts }
 import ./steps { are_nested, goes_deeper, is_sweep }
 
@@ -21,6 +22,7 @@ pub type Role = design.Role
 pub type ContactNumber = sets.ContactNumber
 pub type ContactSet = sets.ContactSet
 pub type Step = steps.Step
+pub type Margin = report.Margin
 
 pub type Refusal = design.Refusal
 pub type TooManyContacts = design.TooManyContacts
@@ -72,4 +74,11 @@ pub fn Stroke.at(self, depth: Int) -> Step {
   }
 
   Step { ..@insertion[passed - 1], depth }
+}
+
+// Returns a row for each signal, from the smallest worst margin up, with ties by signal number.
+// Early signals aren't refused here, so that they can all be mended in one pass.
+pub fn margins(pins: [Pin]) -> List<Margin> fails Refusal {
+  if find_pin_refusal(pins) is some(refusal) and refusal is not :early_signal(_) { fail refusal }
+  report.list_margins(pins)
 }

@@ -1,4 +1,4 @@
-import makeorder { Contact, EarlySignal, Pin, Refusal, sweep, sweep_pins }
+import makeorder { Contact, EarlySignal, Pin, Refusal, margins, sweep, sweep_pins }
 import ./designs {
   any_small_design, deepest_ground, every_part, lopsided, pair, smallest_margin, two_early_signals,
 }
@@ -8,8 +8,16 @@ fn sweep_refusal(pins: [Pin]) -> Refusal? {
   none
 }
 
+fn report_refusal(pins: [Pin]) -> Refusal? {
+  _ = margins(pins) catch refusal { return refusal }
+  none
+}
+
+// Returns the sweep's answer, and expects the other calls to agree with it.
 fn verdict(pins: [Pin]) -> Text {
-  if sweep_refusal(pins) is some(refusal) { "{refusal}" } else { "accepted" }
+  refusal = sweep_refusal(pins)
+  expect report_refusal(pins) == if refusal is some(:early_signal(_)) { none } else { refusal }
+  if refusal is some(fault) { "{fault}" } else { "accepted" }
 }
 
 fn bad_length(contact: Int) -> Text {
