@@ -7,12 +7,13 @@ pub module
 must not panic
 must terminate
 
+import ./bands
 import ./design
 import ./fast
 import ./pins { drawn_part, find_pin_refusal }
 import ./report
-import ./sets { no_contacts }
-import ./steps { are_nested, goes_deeper, is_sweep }
+import ./sets
+import ./steps { are_nested, goes_deeper, is_sweep, sets_at }
 
 pub const max_contacts = sets.max_contacts
 
@@ -22,6 +23,7 @@ pub type Role = design.Role
 pub type ContactNumber = sets.ContactNumber
 pub type ContactSet = sets.ContactSet
 pub type Step = steps.Step
+pub type BandStep = bands.BandStep
 pub type Margin = report.Margin
 
 pub type Refusal = design.Refusal
@@ -68,12 +70,7 @@ pub fn Stroke.withdrawal(self) -> List<Step> {
 pub fn Stroke.at(self, depth: Int) -> Step {
   claim terminates
 
-  passed = @insertion.partition_point(step => step.depth <= depth)
-  if passed == 0 {
-    return Step { depth, touching: no_contacts, wiped: no_contacts }
-  }
-
-  Step { ..@insertion[passed - 1], depth }
+  sets_at(@insertion, depth)
 }
 
 // Returns a row for each signal, from the smallest worst margin up, with ties by signal number.
@@ -81,4 +78,24 @@ pub fn Stroke.at(self, depth: Int) -> Step {
 pub fn margins(pins: [Pin]) -> List<Margin> fails Refusal {
   if find_pin_refusal(pins) is some(refusal) and refusal is not :early_signal(_) { fail refusal }
   report.list_margins(pins)
+}
+
+// The tolerance band of a design that was accepted. It has a step for each depth at which any of
+// the four sets changes, shallowest first, so the last is how deep the plug must be able to go.
+pub type Band { pub readonly insertion: List<BandStep> }
+
+// Works out a design's band. It's refused just when, and as, `sweep_pins` is.
+pub fn band(pins: [Pin]) -> Band fails Refusal {
+  if find_pin_refusal(pins) is some(refusal) { fail refusal }
+  Band { insertion: bands.find_band_steps(pins) }
+}
+
+// Returns the same steps, deepest first. They're read as a Stroke's are.
+pub fn Band.withdrawal(self) -> List<BandStep> { @insertion.reversed() }
+
+// Returns the four sets at any depth, whether or not they change there.
+pub fn Band.at(self, depth: Int) -> BandStep {
+  passed = @insertion.partition_point(step => step.depth <= depth)
+  if passed == 0 { return BandStep { depth } }
+  BandStep { ..@insertion[passed - 1], depth }
 }

@@ -1,5 +1,6 @@
 import sim
 import ./plain
+import ./sets { no_contacts }
 
 // A long ground, a power pin and two short data pins.
 const plug = [

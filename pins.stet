@@ -31,6 +31,10 @@ pub fn find_pin_refusal(pins: [Pin]) -> Refusal? {
 
 pub fn drawn_part(pins: [Pin]) -> List<Contact> { pins.map(pin => pin.contact) }
 
+pub fn earliest_part(pins: [Pin]) -> List<Contact> { pins.map(pin => pin.earliest()) }
+
+pub fn latest_part(pins: [Pin]) -> List<Contact> { pins.map(pin => pin.latest()) }
+
 // Every ground is as late as it can be, and every signal as early. No contact is both, so this one
 // part has the worst margin of every signal.
 pub fn worst_part(pins: [Pin]) -> List<Contact> {

@@ -1,10 +1,20 @@
 // What a sweep reports, and what it means for that to be right.
 
 import ./design { Contact }
-import ./sets { ContactSet, max_contacts, same_members_are_equal }
+import ./sets { ContactSet, max_contacts, no_contacts, same_members_are_equal }
 
 // The contacts that are touching, and those that are fully wiped, at one depth.
 pub data Step { depth: Int, touching: ContactSet, wiped: ContactSet }
+
+// Looks up any depth in a sweep's steps.
+pub fn sets_at(steps: [Step], depth: Int) -> Step {
+  passed = steps.partition_point(step => step.depth <= depth)
+  if passed == 0 {
+    return Step { depth, touching: no_contacts, wiped: no_contacts }
+  }
+
+  Step { ..steps[passed - 1], depth }
+}
 
 pub spec fn is_touching(contacts: [Contact], number: Int, depth: Int) -> Bool {
   0 <= number < contacts.size and contacts[number].touch_depth <= depth

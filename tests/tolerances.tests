@@ -1,4 +1,4 @@
-import makeorder { Contact, EarlySignal, Pin, Refusal, margins, sweep, sweep_pins }
+import makeorder { Contact, EarlySignal, Pin, Refusal, band, margins, sweep, sweep_pins }
 import ./designs {
   any_small_design, deepest_ground, every_part, lopsided, pair, smallest_margin, two_early_signals,
 }
@@ -13,9 +13,15 @@ fn report_refusal(pins: [Pin]) -> Refusal? {
   none
 }
 
+fn band_refusal(pins: [Pin]) -> Refusal? {
+  _ = band(pins) catch refusal { return refusal }
+  none
+}
+
 // Returns the sweep's answer, and expects the other calls to agree with it.
 fn verdict(pins: [Pin]) -> Text {
   refusal = sweep_refusal(pins)
+  expect band_refusal(pins) == refusal
   expect report_refusal(pins) == if refusal is some(:early_signal(_)) { none } else { refusal }
   if refusal is some(fault) { "{fault}" } else { "accepted" }
 }
