@@ -1,5 +1,5 @@
-// Times the sweep on designs of 128 contacts.
-import makeorder { Contact }
+// Times the sweep, the margin report and the band on designs of 128 contacts.
+import makeorder { Contact, Pin }
 import random
 import extra/timing
 
@@ -22,10 +22,28 @@ fn make_design(seed: Int, lengths: Int, span: Int) -> List<Contact> {
   contacts
 }
 
+// Lets grounds be early and signals late, which keeps the design sound.
+fn add_tolerance(contact: Contact) -> Pin {
+  tolerance = contact.touch_depth / 10
+  if contact.role is :ground {
+    Pin { contact, early: tolerance }
+  } else {
+    Pin { contact, late: tolerance }
+  }
+}
+
 fn time_designs(title: Str, lengths: Int, span: Int) {
   designs = timing.inputs(List.filled_by(200, seed => make_design(seed, lengths, span)))
+  pins =
+    timing.inputs(List.filled_by(200, seed => make_design(seed, lengths, span).map(add_tolerance)))
   report = timing.run((edit bench) => {
     bench.time("sweep", designs, design => makeorder.sweep(design) catch _ { panic("it's sound") })
+    bench.time("sweep_pins", pins, design => makeorder.sweep_pins(design) catch _ {
+      panic("it's sound")
+    })
+
+    bench.time("margins", pins, design => makeorder.margins(design) catch _ { panic("it's sound") })
+    bench.time("band", pins, design => makeorder.band(design) catch _ { panic("it's sound") })
   })
 
   Console.print("{title}\n{report.text()}")
