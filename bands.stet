@@ -2,7 +2,7 @@
 // part.
 
 import ./fast
-import ./pins { Pin, earliest_part, latest_part }
+import ./pins { Pin, are_well_formed, are_within_limits, earliest_part, latest_part }
 import ./sets { ContactSet, no_contacts }
 import ./steps { Step, sets_at }
 
@@ -18,6 +18,9 @@ pub data BandStep {
 // What may be mated is what's mated in the earliest part, and what surely is, is what's mated in
 // the latest. So the band is the sweeps of those two, side by side.
 pub fn find_band_steps(pins: [Pin]) -> List<BandStep> {
+  require are_within_limits(pins)
+  proved require are_well_formed(pins)
+
   earliest = fast.find_steps(earliest_part(pins))
   latest = fast.find_steps(latest_part(pins))
   depths_of_either(earliest, latest).map(depth => combine(earliest, latest, depth))

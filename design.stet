@@ -66,6 +66,9 @@ pub fn find_refusal(contacts: [Contact]) -> Refusal? {
   claim if result is some(refusal) { is_true_of(contacts, refusal) }
   claim if result is some(refusal) { comes_first(contacts, refusal) }
   claim if result is none { is_within_limits(contacts) }
+  claim if result is none or result is some(:early_signal(_)) {
+    contacts.all(contact => contact.has_ground_below(contacts.size))
+  }
 
   if contacts.size > max_contacts {
     return :too_many_contacts(TooManyContacts { count: contacts.size })
@@ -100,6 +103,11 @@ pub fn is_within_limits(contacts: [Contact]) -> Bool {
 
 internal fn Contact.has_valid_lengths(self) -> Bool {
   @touch_depth >= 0 and 0 <= @wipe <= Int.max_value() - @touch_depth
+}
+
+// Any ground that the contact depends on has a number that a design of this size could have.
+internal fn Contact.has_ground_below(self, size: Int) -> Bool {
+  if @role is :signal(ground) { 0 <= ground < size } else { true }
 }
 
 fn is_ground(contacts: [Contact], number: Int) -> Bool {
@@ -159,7 +167,7 @@ pub spec fn comes_first(contacts: [Contact], refusal: Refusal) -> Bool {
 }
 
 // Faults are ordered by their kind, and then by their contact's number.
-spec fn rank(refusal: Refusal) -> (Int, Int) {
+pub spec fn rank(refusal: Refusal) -> (Int, Int) {
   match refusal {
     :too_many_contacts(_) => (0, 0)
     :bad_length(fault) => (1, fault.contact)

@@ -10,7 +10,7 @@ must terminate
 import ./bands
 import ./design
 import ./fast
-import ./pins { drawn_part, find_pin_refusal }
+import ./pins { are_sound, drawn_part, find_pin_refusal, is_first_fault }
 import ./report
 import ./sets
 import ./steps { are_nested, goes_deeper, is_sweep, sets_at }
@@ -52,6 +52,10 @@ pub fn sweep(contacts: [Contact]) -> Stroke fails Refusal {
 // Sweeps a design that has tolerances. It's refused if any part has an early signal, and otherwise
 // the stroke is the one that's drawn.
 pub fn sweep_pins(pins: [Pin]) -> Stroke fails Refusal {
+  claim succeeds == are_sound(pins)
+  claim if fails refusal { is_first_fault(pins, refusal) }
+  claim if succeeds { is_sweep(pins.map(pin => pin.contact), result.insertion) }
+
   if find_pin_refusal(pins) is some(refusal) { fail refusal }
   Stroke { insertion: fast.find_steps(drawn_part(pins)) }
 }

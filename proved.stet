@@ -2,7 +2,8 @@
 // its proofs.
 
 import ./design { Contact, Refusal, is_sound }
-import ./makeorder { sweep }
+import ./makeorder { sweep, sweep_pins }
+import ./pins { Pin, are_sound, are_well_formed, is_part, worst_part }
 import ./plain
 import ./sets { ContactSet }
 import ./steps { Step, contains, is_right, loses_nothing }
@@ -92,6 +93,18 @@ pub fn is_exposed_as_reported(contacts: [Contact], depth: Int) -> Bool {
   }
 
   true
+}
+
+// A design with tolerances is accepted exactly when it has no other fault, and no part has an early
+// signal.
+pub fn check_tolerances(pins: [Pin]) {
+  claim succeeds
+    == (are_well_formed(pins) and every part: List<Contact> {
+      if is_part(pins, part) { is_sound(part) }
+    })
+
+  proof if are_well_formed(pins) { prove is_part(pins, worst_part(pins)) }
+  _ = sweep_pins(pins)
 }
 
 // The limit that callers are told is the one that is_sound has.

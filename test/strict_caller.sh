@@ -17,7 +17,7 @@ cat > src/main.stet <<'END'
 must not panic
 must terminate
 
-import connectors/makeorder { Contact, ContactNumber }
+import connectors/makeorder { Contact, ContactNumber, Pin }
 
 // Makes every public call, on a design and numbers about which nothing is known.
 fn use_everything(contacts: [Contact], depth: Int, number: Int) -> Text {
@@ -28,9 +28,17 @@ fn use_everything(contacts: [Contact], depth: Int, number: Int) -> Text {
   "{stroke.insertion} {stroke.withdrawal()} {set} {set.numbers()} {set.has(number)}"
 }
 
+fn use_tolerances(pins: [Pin], depth: Int) -> Text {
+  report = makeorder.margins(pins) catch refusal { return "{refusal}" }
+  stroke = makeorder.sweep_pins(pins) catch refusal { return "{refusal} {report}" }
+  band = makeorder.band(pins) catch refusal { return "{refusal}" }
+  "{report} {stroke.insertion} {band.insertion} {band.withdrawal()} {band.at(depth)}"
+}
+
 fn main() {
   [a, b, c] = Env.args().filter_map(arg => arg.to_int()) else return
   Console.print(use_everything([Contact.ground(a, b), Contact.signal(a, b, c)], a, b))
+  Console.print(use_tolerances([Pin.ground(a, b, c, a), Pin.signal(a, b, c, b, c)], a))
 }
 END
 
