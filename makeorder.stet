@@ -10,7 +10,7 @@ must terminate
 import ./bands
 import ./design
 import ./fast
-import ./pins { are_sound, drawn_part, find_pin_refusal, is_first_fault }
+import ./pins { are_sound, are_well_formed, drawn_part, find_pin_refusal, is_first_fault }
 import ./report
 import ./sets
 import ./steps { are_nested, goes_deeper, is_sweep, sets_at }
@@ -80,6 +80,10 @@ pub fn Stroke.at(self, depth: Int) -> Step {
 // Returns a row for each signal, from the smallest worst margin up, with ties by signal number.
 // Early signals aren't refused here, so that they can all be mended in one pass.
 pub fn margins(pins: [Pin]) -> List<Margin> fails Refusal {
+  claim succeeds == are_well_formed(pins)
+  claim if fails refusal { is_first_fault(pins, refusal) }
+  claim if succeeds { report.is_report(pins, result) }
+
   if find_pin_refusal(pins) is some(refusal) and refusal is not :early_signal(_) { fail refusal }
   report.list_margins(pins)
 }

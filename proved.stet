@@ -2,9 +2,10 @@
 // its proofs.
 
 import ./design { Contact, Refusal, is_sound }
-import ./makeorder { sweep, sweep_pins }
+import ./makeorder { margins, sweep, sweep_pins }
 import ./pins { Pin, are_sound, are_well_formed, is_part, worst_part }
 import ./plain
+import ./report { Margin, margin_between }
 import ./sets { ContactSet }
 import ./steps { Step, contains, is_right, loses_nothing }
 
@@ -103,8 +104,35 @@ pub fn check_tolerances(pins: [Pin]) {
       if is_part(pins, part) { is_sound(part) }
     })
 
+  // A shortfall is the largest that any part has.
+  claim if fails refusal and refusal is :early_signal(fault) {
+    is_smallest_margin(pins, fault.signal, fault.ground, -fault.shortfall)
+  }
+
   proof if are_well_formed(pins) { prove is_part(pins, worst_part(pins)) }
   _ = sweep_pins(pins)
+}
+
+// Some part really has this margin between the two contacts, and no part has a smaller one.
+spec fn is_smallest_margin(pins: [Pin], signal: Int, ground: Int, margin: Int) -> Bool {
+  0 <= signal < pins.size
+    and 0 <= ground < pins.size
+    and (any part: List<Contact> {
+      is_part(pins, part) and margin_between(part[signal], part[ground]) == margin
+    })
+    and every part: List<Contact> {
+      if is_part(pins, part) { margin_between(part[signal], part[ground]) >= margin }
+    }
+}
+
+pub fn report_margins(pins: [Pin]) -> List<Margin> {
+  claim succeeds == are_well_formed(pins)
+  claim if succeeds {
+    every row in result { is_smallest_margin(pins, row.signal, row.ground, row.worst) }
+  }
+
+  proof if are_well_formed(pins) { prove is_part(pins, worst_part(pins)) }
+  margins(pins)
 }
 
 // The limit that callers are told is the one that is_sound has.

@@ -1,7 +1,10 @@
 // The margin report, which says how close each signal comes to being early.
 
 import ./design { Contact }
-import ./pins { Pin, are_grounds_in_range, are_within_limits, drawn_part, worst_part }
+import ./pins {
+  Pin, are_grounds_in_range, are_well_formed, are_within_limits, drawn_part, has_signal,
+  worst_margin, worst_part,
+}
 
 // How far past the depth where its ground finishes wiping a signal touches: as it's drawn, and in
 // the part where that's smallest. A negative margin means that the signal is early.
@@ -9,12 +12,25 @@ pub data Margin { signal: Int, ground: Int, drawn: Int, worst: Int }
 
 pub fn list_margins(pins: [Pin]) -> List<Margin> {
   require are_within_limits(pins), are_grounds_in_range(pins)
+  proved require are_well_formed(pins)
+  claim is_report(pins, result)
 
   drawn = drawn_part(pins)
   worst = worst_part(pins)
 
   var rows = List<Margin>()
   for signal, pin in pins {
+    invariant every row in rows { is_right_row(pins, row) and row.signal < signal }
+    invariant every n in 0..signal {
+      if pins[n].contact.role is :signal(_) {
+        any row in rows { row.signal == n }
+      }
+    }
+
+    invariant every j in 0..rows.size {
+      every i in 0..j { rows[i].signal < rows[j].signal }
+    }
+
     :signal(ground) = pin.contact.role else continue
     rows.push(Margin {
       signal,
@@ -33,4 +49,32 @@ fn margin(signal: Contact, ground: Contact) -> Int {
   require signal.has_valid_lengths(), ground.has_valid_lengths()
 
   signal.touch_depth - ground.wiped_depth()
+}
+
+// The rest of this file defines the terms that claims use.
+
+// There's one right row for each signal, and no other, in order.
+pub spec fn is_report(pins: [Pin], rows: [Margin]) -> Bool {
+  (every row in rows { is_right_row(pins, row) })
+    and (every n, pin in pins {
+      if pin.contact.role is :signal(_) {
+        any row in rows { row.signal == n }
+      }
+    })
+    and every j in 0..rows.size {
+      every i in 0..j {
+        (rows[i].worst, rows[i].signal) < (rows[j].worst, rows[j].signal)
+      }
+    }
+}
+
+spec fn is_right_row(pins: [Pin], row: Margin) -> Bool {
+  has_signal(pins, row.signal, row.ground)
+    and 0 <= row.ground < pins.size
+    and row.drawn == margin_between(pins[row.signal].contact, pins[row.ground].contact)
+    and row.worst == worst_margin(pins[row.signal], pins[row.ground])
+}
+
+pub spec fn margin_between(signal: Contact, ground: Contact) -> Int {
+  signal.touch_depth - (ground.touch_depth + ground.wipe)
 }
