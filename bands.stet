@@ -2,9 +2,11 @@
 // part.
 
 import ./fast
-import ./pins { Pin, are_well_formed, are_within_limits, earliest_part, latest_part }
-import ./sets { ContactSet, no_contacts }
-import ./steps { Step, sets_at }
+import ./pins {
+  Pin, are_well_formed, are_within_limits, earliest_part, earliest_touch, latest_part, latest_touch,
+}
+import ./sets { ContactSet, max_contacts, no_contacts }
+import ./steps { Step, contains, has_step_at, is_right, is_sweep, sets_at }
 
 // A contact may be touching or wiped if it is in at least one part, and surely is if it is in all.
 pub data BandStep {
@@ -20,13 +22,30 @@ pub data BandStep {
 pub fn find_band_steps(pins: [Pin]) -> List<BandStep> {
   require are_within_limits(pins)
   proved require are_well_formed(pins)
+  claim is_band(pins, result)
 
   earliest = fast.find_steps(earliest_part(pins))
   latest = fast.find_steps(latest_part(pins))
-  depths_of_either(earliest, latest).map(depth => combine(earliest, latest, depth))
+  depths = depths_of_either(earliest, latest)
+  prove every depth in depths { band_changes_at(pins, depth) }
+  prove every pin in pins {
+    depths.has(earliest_touch(pin)) and depths.has(earliest_wiped(pin))
+  }
+
+  prove every pin in pins {
+    depths.has(latest_touch(pin)) and depths.has(latest_wiped(pin))
+  }
+
+  depths.map(depth => combine(earliest, latest, depth))
 }
 
 fn depths_of_either(a: [Step], b: [Step]) -> List<Int> {
+  claim every depth in result { has_step_at(a, depth) or has_step_at(b, depth) }
+  claim (every step in a { result.has(step.depth) }) and every step in b { result.has(step.depth) }
+  claim every j in 0..result.size {
+    every i in 0..j { result[i] < result[j] }
+  }
+
   var depths = a.map(step => step.depth) + b.map(step => step.depth)
   depths.sort()
   depths.dedup()
@@ -42,5 +61,75 @@ fn combine(earliest: [Step], latest: [Step], depth: Int) -> BandStep {
     surely_touching: surely.touching,
     may_be_wiped: may.wiped,
     surely_wiped: surely.wiped,
+  }
+}
+
+// The rest of this file defines the terms that claims use.
+
+// The step's four sets have just the contacts that they should at its depth.
+pub spec fn has_right_sets(pins: [Pin], step: BandStep) -> Bool {
+  every n in 0..max_contacts {
+    step.may_be_touching.has(n) == (n < pins.size and earliest_touch(pins[n]) <= step.depth)
+      and step.surely_touching.has(n) == (n < pins.size and latest_touch(pins[n]) <= step.depth)
+      and step.may_be_wiped.has(n) == (n < pins.size and earliest_wiped(pins[n]) <= step.depth)
+      and step.surely_wiped.has(n) == (n < pins.size and latest_wiped(pins[n]) <= step.depth)
+  }
+}
+
+spec fn earliest_wiped(pin: Pin) -> Int { earliest_touch(pin) + pin.contact.wipe }
+
+spec fn latest_wiped(pin: Pin) -> Int { latest_touch(pin) + pin.contact.wipe }
+
+// Some contact joins one of the four sets at this depth.
+spec fn band_changes_at(pins: [Pin], depth: Int) -> Bool {
+  any pin in pins {
+    earliest_touch(pin) == depth
+      or latest_touch(pin) == depth
+      or earliest_wiped(pin) == depth
+      or latest_wiped(pin) == depth
+  }
+}
+
+pub spec fn band_has_step_at(steps: [BandStep], depth: Int) -> Bool {
+  any step in steps { step.depth == depth }
+}
+
+pub spec fn band_goes_deeper(steps: [BandStep]) -> Bool {
+  every j in 0..steps.size {
+    every i in 0..j { steps[i].depth < steps[j].depth }
+  }
+}
+
+// There's one step, with the right sets, for each depth at which something changes, and no other.
+pub spec fn is_band(pins: [Pin], steps: [BandStep]) -> Bool {
+  band_goes_deeper(steps)
+    and (every step in steps {
+      has_right_sets(pins, step) and band_changes_at(pins, step.depth)
+    })
+    and every pin in pins {
+      band_has_step_at(steps, earliest_touch(pin))
+        and band_has_step_at(steps, latest_touch(pin))
+        and band_has_step_at(steps, earliest_wiped(pin))
+        and band_has_step_at(steps, latest_wiped(pin))
+    }
+}
+
+// Each wiped set is inside the touching set of its kind.
+pub spec fn wiped_are_touching(step: BandStep) -> Bool {
+  contains(step.may_be_touching, step.may_be_wiped)
+    and contains(step.surely_touching, step.surely_wiped)
+}
+
+// Each of the deeper step's sets still has every contact that the shallower one's had.
+pub spec fn band_loses_nothing(shallower: BandStep, deeper: BandStep) -> Bool {
+  contains(deeper.may_be_touching, shallower.may_be_touching)
+    and contains(deeper.surely_touching, shallower.surely_touching)
+    and contains(deeper.may_be_wiped, shallower.may_be_wiped)
+    and contains(deeper.surely_wiped, shallower.surely_wiped)
+}
+
+pub spec fn band_is_nested(steps: [BandStep]) -> Bool {
+  every j in 0..steps.size {
+    wiped_are_touching(steps[j]) and every i in 0..j { band_loses_nothing(steps[i], steps[j]) }
   }
 }

@@ -7,7 +7,7 @@ pub module
 must not panic
 must terminate
 
-import ./bands
+import ./bands { band_goes_deeper, band_is_nested, is_band }
 import ./design
 import ./fast
 import ./pins { are_sound, are_well_formed, drawn_part, find_pin_refusal, is_first_fault }
@@ -91,15 +91,25 @@ pub fn margins(pins: [Pin]) -> List<Margin> fails Refusal {
 // The tolerance band of a design that was accepted. It has a step for each depth at which any of
 // the four sets changes, shallowest first, so the last is how deep the plug must be able to go.
 pub type Band { pub readonly insertion: List<BandStep> }
+  claim band_goes_deeper(@insertion) and band_is_nested(@insertion)
 
 // Works out a design's band. It's refused just when, and as, `sweep_pins` is.
 pub fn band(pins: [Pin]) -> Band fails Refusal {
+  claim succeeds == are_sound(pins)
+  claim if fails refusal { is_first_fault(pins, refusal) }
+  claim if succeeds { is_band(pins, result.insertion) }
+
   if find_pin_refusal(pins) is some(refusal) { fail refusal }
   Band { insertion: bands.find_band_steps(pins) }
 }
 
 // Returns the same steps, deepest first. They're read as a Stroke's are.
-pub fn Band.withdrawal(self) -> List<BandStep> { @insertion.reversed() }
+pub fn Band.withdrawal(self) -> List<BandStep> {
+  claim result.size == @insertion.size
+  claim every i, step in result { step == @insertion[result.size - 1 - i] }
+
+  @insertion.reversed()
+}
 
 // Returns the four sets at any depth, whether or not they change there.
 pub fn Band.at(self, depth: Int) -> BandStep {

@@ -8,6 +8,11 @@ pub data Step { depth: Int, touching: ContactSet, wiped: ContactSet }
 
 // Looks up any depth in a sweep's steps.
 pub fn sets_at(steps: [Step], depth: Int) -> Step {
+  claim result.depth == depth
+  claim every contacts: List<Contact> {
+    if is_sweep(contacts, steps) { is_right(contacts, result) }
+  }
+
   passed = steps.partition_point(step => step.depth <= depth)
   if passed == 0 {
     return Step { depth, touching: no_contacts, wiped: no_contacts }
