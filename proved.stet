@@ -1,13 +1,16 @@
 // What a user of the package can rely on, stated about its public calls. This file is only here for
 // its proofs.
 
+import ./bands {
+  BandStep, band_has_step_at, band_loses_nothing, has_right_sets, wiped_are_touching,
+}
 import ./design { Contact, Refusal, is_sound }
-import ./makeorder { margins, sweep, sweep_pins }
-import ./pins { Pin, are_sound, are_well_formed, is_part, worst_part }
+import ./makeorder { band, margins, sweep, sweep_pins }
+import ./pins { Pin, are_sound, are_well_formed, earliest_part, is_part, latest_part, worst_part }
 import ./plain
 import ./report { Margin, margin_between }
-import ./sets { ContactSet }
-import ./steps { Step, contains, is_right, loses_nothing }
+import ./sets { ContactSet, same_members_are_equal }
+import ./steps { Step, contains, is_right, is_touching, is_wiped, loses_nothing }
 
 // Wiped contacts are touching, and each signal that's touching has its ground, already wiped.
 spec fn is_safe(contacts: [Contact], step: Step) -> Bool {
@@ -133,6 +136,115 @@ pub fn report_margins(pins: [Pin]) -> List<Margin> {
 
   proof if are_well_formed(pins) { prove is_part(pins, worst_part(pins)) }
   margins(pins)
+}
+
+// Tolerances don't change an accepted design's stroke, so all that's proved of `sweep` holds of it.
+pub fn is_stroke_as_drawn(pins: [Pin]) -> Bool {
+  claim succeeds == are_sound(pins)
+  claim if succeeds { result }
+
+  sweep_pins(pins).insertion == sweep(pins.map(pin => pin.contact)).insertion
+}
+
+pub fn is_band_refused_as_sweep_is(pins: [Pin]) -> Bool {
+  claim result
+
+  var by_sweep: Refusal? = none, by_band: Refusal? = none
+  _ = sweep_pins(pins) catch refusal { by_sweep = refusal }
+  _ = band(pins) catch refusal { by_band = refusal }
+  by_band == by_sweep
+}
+
+// The four sets are just what checking every part would give.
+spec fn matches_every_part(pins: [Pin], step: BandStep) -> Bool {
+  every n: Int {
+    step.may_be_touching.has(n)
+        == (any part: List<Contact> { is_part(pins, part) and is_touching(part, n, step.depth) })
+      and step.surely_touching.has(n) == (every part: List<Contact> {
+        if is_part(pins, part) { is_touching(part, n, step.depth) }
+      })
+      and step.may_be_wiped.has(n)
+        == (any part: List<Contact> { is_part(pins, part) and is_wiped(part, n, step.depth) })
+      and step.surely_wiped.has(n) == (every part: List<Contact> {
+        if is_part(pins, part) { is_wiped(part, n, step.depth) }
+      })
+  }
+}
+
+// Wiped contacts are touching, and each signal that may be touching has its ground surely wiped.
+spec fn is_surely_safe(pins: [Pin], step: BandStep) -> Bool {
+  wiped_are_touching(step) and every n, pin in pins {
+    if step.may_be_touching.has(n) and pin.contact.role is :signal(ground) {
+      step.surely_wiped.has(ground)
+    }
+  }
+}
+
+proof fn right_sets_match_every_part(pins: [Pin], step: BandStep) {
+  require are_well_formed(pins), has_right_sets(pins, step)
+  claim matches_every_part(pins, step)
+
+  prove is_part(pins, earliest_part(pins)) and is_part(pins, latest_part(pins))
+}
+
+pub fn insert_band(pins: [Pin]) -> List<BandStep> {
+  claim succeeds == are_sound(pins)
+  claim if succeeds {
+    every step in result {
+      matches_every_part(pins, step) and is_surely_safe(pins, step)
+    }
+  }
+
+  // Its last step is deep enough for every part.
+  claim if succeeds and pins.size > 0 {
+    result.last() is some(deepest) and every n in 0..pins.size { deepest.surely_wiped.has(n) }
+  }
+
+  steps = band(pins).insertion
+  prove every step in steps { matches_every_part(pins, step) } by {
+    right_sets_match_every_part(pins, step)
+  }
+
+  steps
+}
+
+pub fn look_up_band(pins: [Pin], depth: Int) -> BandStep {
+  claim succeeds == are_sound(pins)
+  claim if succeeds { result.depth == depth and has_right_sets(pins, result) }
+  claim if succeeds {
+    matches_every_part(pins, result) and is_surely_safe(pins, result)
+  }
+
+  step = band(pins).at(depth)
+  proof right_sets_match_every_part(pins, step)
+  step
+}
+
+pub fn push_band_deeper(pins: [Pin], from: Int, to: Int) -> (BandStep, BandStep) {
+  require from <= to
+  claim succeeds == are_sound(pins)
+  claim if succeeds { band_loses_nothing(result.0, result.1) }
+
+  (look_up_band(pins, from), look_up_band(pins, to))
+}
+
+// The band has a step at a depth exactly when one of its sets was different 1 µm shallower.
+pub fn has_steps_just_at_changes(pins: [Pin], depth: Int) -> Bool {
+  require depth > Int.min_value()
+  claim succeeds == are_sound(pins)
+  claim if succeeds { result }
+
+  steps = band(pins).insertion
+  before = look_up_band(pins, depth - 1)
+  here = look_up_band(pins, depth)
+  proof if not band_has_step_at(steps, depth) {
+    same_members_are_equal(here.may_be_touching, before.may_be_touching)
+    same_members_are_equal(here.surely_touching, before.surely_touching)
+    same_members_are_equal(here.may_be_wiped, before.may_be_wiped)
+    same_members_are_equal(here.surely_wiped, before.surely_wiped)
+  }
+
+  steps.any(step => step.depth == depth) == (here != BandStep { ..before, depth })
 }
 
 // The limit that callers are told is the one that is_sound has.
