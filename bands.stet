@@ -90,7 +90,7 @@ spec fn band_changes_at(pins: [Pin], depth: Int) -> Bool {
   }
 }
 
-pub spec fn band_has_step_at(steps: [BandStep], depth: Int) -> Bool {
+spec fn band_has_step_at(steps: [BandStep], depth: Int) -> Bool {
   any step in steps { step.depth == depth }
 }
 

@@ -1,15 +1,13 @@
 // What a user of the package can rely on, stated about its public calls. This file is only here for
 // its proofs.
 
-import ./bands {
-  BandStep, band_has_step_at, band_loses_nothing, has_right_sets, wiped_are_touching,
-}
+import ./bands { BandStep, band_loses_nothing, has_right_sets, wiped_are_touching }
 import ./design { Contact, Refusal, is_sound }
 import ./makeorder { band, margins, sweep, sweep_pins }
 import ./pins { Pin, are_sound, are_well_formed, earliest_part, is_part, latest_part, worst_part }
 import ./plain
 import ./report { Margin, margin_between }
-import ./sets { ContactSet, same_members_are_equal }
+import ./sets { ContactSet }
 import ./steps { Step, contains, is_right, is_touching, is_wiped, loses_nothing }
 
 // Wiped contacts are touching, and each signal that's touching has its ground, already wiped.
@@ -134,7 +132,6 @@ pub fn report_margins(pins: [Pin]) -> List<Margin> {
     every row in result { is_smallest_margin(pins, row.signal, row.ground, row.worst) }
   }
 
-  proof if are_well_formed(pins) { prove is_part(pins, worst_part(pins)) }
   margins(pins)
 }
 
@@ -237,12 +234,6 @@ pub fn has_steps_just_at_changes(pins: [Pin], depth: Int) -> Bool {
   steps = band(pins).insertion
   before = look_up_band(pins, depth - 1)
   here = look_up_band(pins, depth)
-  proof if not band_has_step_at(steps, depth) {
-    same_members_are_equal(here.may_be_touching, before.may_be_touching)
-    same_members_are_equal(here.surely_touching, before.surely_touching)
-    same_members_are_equal(here.may_be_wiped, before.may_be_wiped)
-    same_members_are_equal(here.surely_wiped, before.surely_wiped)
-  }
 
   steps.any(step => step.depth == depth) == (here != BandStep { ..before, depth })
 }

@@ -21,11 +21,6 @@ pub fn list_margins(pins: [Pin]) -> List<Margin> {
   var rows = List<Margin>()
   for signal, pin in pins {
     invariant every row in rows { is_right_row(pins, row) and row.signal < signal }
-    invariant every n in 0..signal {
-      if pins[n].contact.role is :signal(_) {
-        any row in rows { row.signal == n }
-      }
-    }
 
     invariant every j in 0..rows.size {
       every i in 0..j { rows[i].signal < rows[j].signal }
