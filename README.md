@@ -1,6 +1,6 @@
 # makeorder
 
-A Stet package for designers of hot-plug connectors. Give it up to 128 contacts, and it returns each depth at which the set of touching or fully wiped contacts changes, with both sets. It refuses a design in which a signal touches before its ground has finished wiping. All lengths are whole micrometres.
+A Stet package for designers of hot-plug connectors. Give it up to 128 contacts, and it returns each depth at which the set of touching or fully wiped contacts changes, with both sets. It refuses a design in which a signal touches before its ground has finished wiping, and can check that across manufacturing tolerances. All lengths are whole micrometres.
 
 Add it to your project with `stet add PATH/TO/THIS/FOLDER connectors/makeorder`, and then:
 
@@ -43,12 +43,64 @@ On withdrawal, a contact lets go just short of the *last* step that has it. Abov
 |-|-|-|
 | `:early_signal` | `signal`, `ground`, `shortfall` | The signal touches `shortfall` µm before its ground is wiped |
 | `:not_a_ground` | `signal`, `ground` | The signal depends on a signal, or on a contact that isn't there |
-| `:bad_length` | `contact` | A depth or a wipe is negative, or their sum overflows an Int |
+| `:bad_length` | `contact` | A depth, a wipe or a tolerance is negative, the earliest touch is below 0, or the latest touch plus the wipe overflows an Int |
 | `:too_many_contacts` | `count` | There are more than 128 |
 
 demo/main.stet shows both directions and catches a refusal. Build it with `stet build demo/main.stet -o tmp/demo`, and run `tmp/demo`.
 
 In bench/main.stet, checking and sweeping 128 contacts takes about 2 µs with four lengths of pin, and 5 to 10 µs if they all differ, however long the stroke is.
+
+## Tolerances
+A `Pin` is a contact with a tolerance. In a made *part*, it touches anywhere from `early` µm before its drawn depth to `late` µm after it, whatever the other pins do. Both are 0 unless you give them. Its wipe doesn't vary, and starts where it really touches.
+
+```stet
+import connectors/makeorder { Pin }
+
+fn main() {
+  pins = [
+    Pin.ground(touch_depth: 200, wipe: 600, early: 25, late: 25),
+    Pin.signal(touch_depth: 850, wipe: 500, ground: 0, early: 25, late: 25),
+  ]
+
+  for row in makeorder.margins(pins) {
+    Console.print("signal {row.signal} on {row.ground}: drawn {row.drawn}, worst {row.worst}")
+  }
+
+  for step in makeorder.band(pins).insertion {
+    touching = "may be {step.may_be_touching}, surely {step.surely_touching}"
+    wiped = "may be {step.may_be_wiped}, surely {step.surely_wiped}"
+    Console.print("{step.depth}: touching {touching}; wiped {wiped}")
+  }
+}
+```
+```text
+signal 1 on 0: drawn 50, worst 0
+175: touching may be [0], surely []; wiped may be [], surely []
+225: touching may be [0], surely [0]; wiped may be [], surely []
+775: touching may be [0], surely [0]; wiped may be [0], surely []
+825: touching may be [0, 1], surely [0]; wiped may be [0], surely [0]
+875: touching may be [0, 1], surely [0, 1]; wiped may be [0], surely [0]
+1325: touching may be [0, 1], surely [0, 1]; wiped may be [0, 1], surely [0]
+1375: touching may be [0, 1], surely [0, 1]; wiped may be [0, 1], surely [0, 1]
+```
+
+A signal's *margin* is its touch depth minus the depth where its ground finishes wiping. A design is refused if a margin is below 0 in any part. Move the signal above to 800, and `sweep_pins` and `band` fail with "signal 1 touches 50 µm before ground 0 is wiped". `margins` still gives its whole report, with a worst margin of -50, so you can mend every early signal in one pass.
+
+In the *band*, a contact "may be" touching or wiped if it is in at least one part, and "surely" is if it is in every part. The last step tells how deep the plug must be able to go.
+
+Tilt isn't modelled. Allow for it by widening the tolerances.
+
+| Call | What it gives |
+|-|-|
+| `Pin { contact, early, late }` | A pin, from a `Contact` that you already have |
+| `sweep_pins(pins)` | The `Stroke` as drawn, or it fails with a `Refusal` |
+| `margins(pins)` | A `Margin { signal, ground, drawn, worst }` for each signal, smallest `worst` first, with ties by signal. It fails with any `Refusal` but an early signal |
+| `band(pins)` | A `Band`, or it fails just as `sweep_pins` does |
+| `band.insertion` | A `BandStep` for each depth at which any of its four sets changes, shallowest first |
+| `band.withdrawal()` | The same steps, deepest first |
+| `band.at(depth)` | The `BandStep` for any depth |
+
+For 128 pins, `sweep_pins` takes about 1 µs more than `sweep`, the report about 3 µs and the band 4 to 30 µs, however large the lengths and the tolerances are.
 
 ## What's proved
 Designs:
@@ -65,6 +117,14 @@ Strokes:
 - Withdrawal is insertion in reverse.
 - The sweep, which jumps from one change to the next (fast.stet), gives the same steps as checking every micrometre (plain.stet).
 
+Tolerances:
+- `Pin.ground` and `Pin.signal` make a pin with just the contact and the tolerance that you gave.
+- `sweep_pins` accepts a design exactly when it has none of the other three faults and no part has an early signal. It reports faults in the same order as `sweep`, and a shortfall is the largest that any part has. Its stroke is the one that `sweep` gives for the contacts as drawn.
+- `margins` refuses just the designs that have one of those other faults, and names the first. Its report has one row for each signal, in order, with the right ground and margin as drawn. Each worst margin is one that some part really has, and no part has a smaller one.
+- `band` is refused just when, and as, `sweep_pins` is. It has one step for each depth at which one of the four sets changes, in order, and no others. In the last, every contact is surely wiped. Withdrawal is insertion in reverse.
+- In each step, and from `at`, the four sets are exactly what checking every part would give. Wherever a signal may be touching, its ground is surely wiped.
+- Going deeper loses no contact from any of the four sets, and each wiped set is inside the touching set of its kind.
+
 Reading the answer:
 - A set has contact n exactly when bit n of `bits` is 1, for all 128 bits. `including`, `union` and `difference` give just the contacts that they should.
 - `numbers()` lists just the set's contacts, once each and lowest first, and a set prints as that list does.
@@ -74,6 +134,6 @@ No call panics and every call ends, so a program that says `must not panic` and 
 
 ## Where the proofs stop
 - **Checked at run time:** `including` takes only a number from 0 to 127. Where your program can't prove that, a number outside the range panics.
-- **Only tested:** the brackets and commas in a printed set, which come from how Stet prints a list; that other programs can use the public names; and the demo's output.
-- **Only measured:** the times above. A test does sweep a stroke as long as an Int, which a sweep that visited each micrometre would never finish.
-- **Assumed:** the claims of Stet's standard library, and that memory doesn't run out. The proofs are about the lengths that you give, so they allow nothing for tolerances or a tilted plug.
+- **Only tested:** the brackets and commas in a printed set, which come from how Stet prints a list; that a tolerance which you leave out is 0; that other programs can use the public names; and the demo's output.
+- **Only measured:** the times above. Tests do work out a stroke and a band as long as an Int, which code that visited each micrometre would never finish.
+- **Assumed:** the claims of Stet's standard library, and that memory doesn't run out. The proofs are about the lengths and the tolerances that you give, so they allow nothing more for a tilted plug.
