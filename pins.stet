@@ -77,13 +77,13 @@ pub fn worst_part(pins: [Pin]) -> List<Contact> {
   pins.map(pin => if pin.contact.role is :ground { pin.latest() } else { pin.earliest() })
 }
 
-fn Pin.earliest(self) -> Contact {
+internal fn Pin.earliest(self) -> Contact {
   require @has_valid_lengths()
 
   Contact { ..@contact, touch_depth: @contact.touch_depth - @early }
 }
 
-fn Pin.latest(self) -> Contact {
+internal fn Pin.latest(self) -> Contact {
   require @has_valid_lengths()
 
   Contact { ..@contact, touch_depth: @contact.touch_depth + @late }

@@ -1,10 +1,7 @@
 // The margin report, which says how close each signal comes to being early.
 
 import ./design { Contact }
-import ./pins {
-  Pin, are_grounds_in_range, are_well_formed, are_within_limits, drawn_part, has_signal,
-  worst_margin, worst_part,
-}
+import ./pins { Pin, are_grounds_in_range, are_within_limits, has_signal, worst_margin }
 
 // How far past the depth where its ground finishes wiping a signal touches: as it's drawn, and in
 // the part where that's smallest. A negative margin means that the signal is early.
@@ -12,15 +9,16 @@ pub data Margin { signal: Int, ground: Int, drawn: Int, worst: Int }
 
 pub fn list_margins(pins: [Pin]) -> List<Margin> {
   require are_within_limits(pins), are_grounds_in_range(pins)
-  proved require are_well_formed(pins)
   claim is_report(pins, result)
-
-  drawn = drawn_part(pins)
-  worst = worst_part(pins)
 
   var rows = List<Margin>()
   for signal, pin in pins {
     invariant every row in rows { is_right_row(pins, row) and row.signal < signal }
+    invariant every n in 0..signal {
+      if pins[n].contact.role is :signal(_) {
+        any row in rows { row.signal == n }
+      }
+    }
 
     invariant every j in 0..rows.size {
       every i in 0..j { rows[i].signal < rows[j].signal }
@@ -30,8 +28,8 @@ pub fn list_margins(pins: [Pin]) -> List<Margin> {
     rows.push(Margin {
       signal,
       ground,
-      drawn: margin(drawn[signal], drawn[ground]),
-      worst: margin(worst[signal], worst[ground]),
+      drawn: margin(pin.contact, pins[ground].contact),
+      worst: margin(pin.earliest(), pins[ground].latest()),
     })
   }
 
