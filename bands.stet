@@ -27,16 +27,23 @@ pub fn find_band_steps(pins: [Pin]) -> List<BandStep> {
   earliest = fast.find_steps(earliest_part(pins))
   latest = fast.find_steps(latest_part(pins))
   depths = depths_of_either(earliest, latest)
-  prove every depth in depths { band_changes_at(pins, depth) }
-  prove every pin in pins {
-    depths.has(earliest_touch(pin)) and depths.has(earliest_wiped(pin))
+  steps = depths.map(depth => combine(earliest, latest, depth))
+
+  // These keep the search short, since a program under `must not panic` has to repeat it.
+  proof {
+    prove every step in steps { has_right_sets(pins, step) }
+    prove every depth in depths { band_changes_at(pins, depth) }
+    prove every depth in depths { band_has_step_at(steps, depth) }
+    prove every pin in pins {
+      depths.has(earliest_touch(pin)) and depths.has(earliest_wiped(pin))
+    }
+
+    prove every pin in pins {
+      depths.has(latest_touch(pin)) and depths.has(latest_wiped(pin))
+    }
   }
 
-  prove every pin in pins {
-    depths.has(latest_touch(pin)) and depths.has(latest_wiped(pin))
-  }
-
-  depths.map(depth => combine(earliest, latest, depth))
+  steps
 }
 
 fn depths_of_either(a: [Step], b: [Step]) -> List<Int> {
