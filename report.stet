@@ -13,6 +13,7 @@ pub fn list_margins(pins: [Pin]) -> List<Margin> {
 
   var rows = List<Margin>()
   for signal, pin in pins {
+    // The rows so far are right, and there is one for each signal so far, in order.
     invariant every row in rows { is_right_row(pins, row) and row.signal < signal }
     invariant every n in 0..signal {
       if pins[n].contact.role is :signal(_) {
