@@ -12,6 +12,17 @@ pub data ContactSet { bits: U128 = u128.zero }
 
 pub const no_contacts = ContactSet {}
 
+// The numbers can be in any order, and can repeat.
+pub fn ContactSet.of(numbers: [ContactNumber]) -> ContactSet {
+  claim every n in 0..max_contacts {
+    result.has(n) == any number in numbers { number == n }
+  }
+
+  var set = no_contacts
+  for number in numbers { set = set.including(number) }
+  set
+}
+
 // Returns false for a number that no contact can have.
 pub fn ContactSet.has(self, number: Int) -> Bool {
   claim result == (has_bit(@bits.low, number) or has_bit(@bits.high, number - 64))

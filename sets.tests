@@ -1,12 +1,6 @@
-fn set_of(numbers: [ContactNumber]) -> ContactSet {
-  var set = no_contacts
-  for number in numbers { set = set.including(number) }
-  set
-}
-
 test "contact n is bit n, in both halves of the mask" {
-  expect set_of([0, 63]).bits == U128 { low: 0x8000_0000_0000_0001 }
-  expect set_of([64, 127]).bits == U128 { high: 0x8000_0000_0000_0001 }
+  expect ContactSet.of([0, 63]).bits == U128 { low: 0x8000_0000_0000_0001 }
+  expect ContactSet.of([64, 127]).bits == U128 { high: 0x8000_0000_0000_0001 }
 }
 
 test "each contact's bit is worth twice the one before" {
@@ -28,7 +22,12 @@ test "the numbers of any mask add back up to it" (bits: U128) {
 
 test "a set of one contact has no other" {
   number = ContactNumber(each(0..128))
-  expect set_of([number]).numbers() == [Int(number)]
+  expect ContactSet.of([number]).numbers() == [Int(number)]
+}
+
+test "a set is made from numbers in any order, with repeats or none" {
+  expect ContactSet.of([64, 3, 64, 0]).numbers() == [0, 3, 64]
+  expect ContactSet.of([]) == no_contacts
 }
 
 test "not even a full set has a number that's out of range" {
@@ -36,15 +35,15 @@ test "not even a full set has a number that's out of range" {
 }
 
 test "sets combine as lists of numbers do" (a: List<ContactNumber>, b: List<ContactNumber>) {
-  either = set_of(a).union(set_of(b))
-  only_first = set_of(a).difference(set_of(b))
+  either = ContactSet.of(a).union(ContactSet.of(b))
+  only_first = ContactSet.of(a).difference(ContactSet.of(b))
   for number in 0..max_contacts {
     expect either.has(number) == (a.has(number) or b.has(number))
     expect only_first.has(number) == (a.has(number) and not b.has(number))
   }
 }
 
-expect "{set_of([127, 3, 64])}" == "[3, 64, 127]"
+expect "{ContactSet.of([127, 3, 64])}" == "[3, 64, 127]"
 
 test "a full set prints every contact" {
   numbers = List.filled_by(128, n => "{n}").join(", ")
