@@ -20,12 +20,12 @@ pub data BandStep {
 // What may be mated is what's mated in the earliest part, and what surely is, is what's mated in
 // the latest. So the band is the sweeps of those two, side by side.
 pub fn find_band_steps(pins: [Pin]) -> List<BandStep> {
-  require are_within_limits(pins)
-  proved require are_well_formed(pins)
+  require are_within_limits(pins, no_contacts)
+  proved require are_well_formed(pins, no_contacts)
   claim is_band(pins, result)
 
-  earliest = fast.find_steps(earliest_part(pins))
-  latest = fast.find_steps(latest_part(pins))
+  earliest = fast.find_steps(earliest_part(pins, no_contacts), no_contacts)
+  latest = fast.find_steps(latest_part(pins, no_contacts), no_contacts)
   depths = depths_of_either(earliest, latest)
   steps = depths.map(depth => combine(earliest, latest, depth))
 

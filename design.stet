@@ -1,6 +1,7 @@
 // A connector's contacts, and the check that refuses an unsafe design. Lengths are in micrometres.
+// An unfitted contact keeps its place in the list, but its lengths and its role may be nonsense.
 
-import ./sets { max_contacts }
+import ./sets { ContactSet, max_contacts, no_contacts }
 
 // A signal names the ground that it depends on, by that ground's position in the design.
 pub type Role = ground | signal(Int)
@@ -33,7 +34,7 @@ pub data TooManyContacts { count: Int }
 // wiping at a depth that's too large for an Int.
 pub data BadLength { contact: Int }
 
-// What the signal names as its ground is another signal, or isn't in the design.
+// What the signal names as its ground is another signal, is unfitted, or isn't in the design.
 pub data NotAGround { signal: Int, ground: Int }
 
 // The signal touches when its ground still has shortfall micrometres left to wipe.
@@ -61,30 +62,34 @@ Refusal is Shown {
 }
 
 // Returns why the design can't be used, or none if it's sound.
-pub fn find_refusal(contacts: [Contact]) -> Refusal? {
-  claim (result is none) == is_sound(contacts)
-  claim if result is some(refusal) { is_true_of(contacts, refusal) }
-  claim if result is some(refusal) { comes_first(contacts, refusal) }
-  claim if result is none { is_within_limits(contacts) }
+pub fn find_refusal(contacts: [Contact], unfitted: ContactSet = no_contacts) -> Refusal? {
+  claim (result is none) == is_sound(contacts, unfitted)
+  claim if result is some(refusal) { is_true_of(contacts, unfitted, refusal) }
+  claim if result is some(refusal) { comes_first(contacts, unfitted, refusal) }
+  claim if result is none { is_within_limits(contacts, unfitted) }
   claim if result is none or result is some(:early_signal(_)) {
-    contacts.all(contact => contact.has_ground_below(contacts.size))
+    every n, contact in contacts { unfitted.has(n) or contact.has_ground_below(contacts.size) }
   }
 
   if contacts.size > max_contacts {
     return :too_many_contacts(TooManyContacts { count: contacts.size })
   }
 
-  if contacts.find_where(contact => not contact.has_valid_lengths()) is some(number) {
-    return :bad_length(BadLength { contact: number })
+  for number, contact in contacts {
+    if not contact.has_valid_lengths() and not unfitted.has(number) {
+      return :bad_length(BadLength { contact: number })
+    }
   }
 
   for signal, contact in contacts {
-    if contact.role is :signal(ground) and not is_ground(contacts, ground) {
+    if unfitted.has(signal) { continue }
+    if contact.role is :signal(ground) and not is_ground(contacts, unfitted, ground) {
       return :not_a_ground(NotAGround { signal, ground })
     }
   }
 
   for signal, contact in contacts {
+    if unfitted.has(signal) { continue }
     :signal(ground) = contact.role else continue
     shortfall = contacts[ground].wiped_depth() - contact.touch_depth
     if shortfall > 0 {
@@ -95,10 +100,11 @@ pub fn find_refusal(contacts: [Contact]) -> Refusal? {
   none
 }
 
-// Each contact has a bit in a set, and a wiped depth that fits an Int. Unlike is_well_formed, this
-// can go in a plain `require`, and so remove guards.
-pub fn is_within_limits(contacts: [Contact]) -> Bool {
-  contacts.size <= max_contacts and contacts.all(contact => contact.has_valid_lengths())
+// Each contact has a bit in a set, and if it's fitted, a wiped depth that fits an Int. Unlike
+// is_well_formed, this can go in a plain `require`, and so remove guards.
+pub fn is_within_limits(contacts: [Contact], unfitted: ContactSet) -> Bool {
+  contacts.size <= max_contacts
+    and every n, contact in contacts { unfitted.has(n) or contact.has_valid_lengths() }
 }
 
 internal fn Contact.has_valid_lengths(self) -> Bool {
@@ -110,11 +116,16 @@ internal fn Contact.has_ground_below(self, size: Int) -> Bool {
   if @role is :signal(ground) { 0 <= ground < size } else { true }
 }
 
-fn is_ground(contacts: [Contact], number: Int) -> Bool {
-  contacts.get(number) is some(contact) and contact.role is :ground
+fn is_ground(contacts: [Contact], unfitted: ContactSet, number: Int) -> Bool {
+  contacts.get(number) is some(contact) and contact.role is :ground and not unfitted.has(number)
 }
 
 // The rest of this file defines the terms that claims use.
+
+// A design of this size has a contact with this number, and it isn't left out.
+pub spec fn is_fitted(size: Int, unfitted: ContactSet, number: Int) -> Bool {
+  0 <= number < size and not unfitted.has(number)
+}
 
 pub spec fn lengths_fit(contact: Contact) -> Bool {
   contact.touch_depth >= 0
@@ -122,37 +133,39 @@ pub spec fn lengths_fit(contact: Contact) -> Bool {
     and contact.touch_depth + contact.wipe <= Int.max_value()
 }
 
-pub spec fn names_a_ground(contacts: [Contact], number: Int) -> Bool {
-  0 <= number < contacts.size and contacts[number].role is :ground
+pub spec fn names_a_ground(contacts: [Contact], unfitted: ContactSet, number: Int) -> Bool {
+  is_fitted(contacts.size, unfitted, number) and contacts[number].role is :ground
 }
 
 // The design makes sense, though it may still have an early signal.
-pub spec fn is_well_formed(contacts: [Contact]) -> Bool {
+pub spec fn is_well_formed(contacts: [Contact], unfitted: ContactSet) -> Bool {
   contacts.size <= 128
-    and (every contact in contacts { lengths_fit(contact) })
-    and every contact in contacts {
-      if contact.role is :signal(ground) { names_a_ground(contacts, ground) }
+    and (every n, contact in contacts { unfitted.has(n) or lengths_fit(contact) })
+    and every n, contact in contacts {
+      if not unfitted.has(n) and contact.role is :signal(ground) {
+        names_a_ground(contacts, unfitted, ground)
+      }
     }
 }
 
-pub spec fn is_sound(contacts: [Contact]) -> Bool {
-  is_well_formed(contacts) and every contact in contacts {
-    if contact.role is :signal(ground) {
+pub spec fn is_sound(contacts: [Contact], unfitted: ContactSet) -> Bool {
+  is_well_formed(contacts, unfitted) and every n, contact in contacts {
+    if not unfitted.has(n) and contact.role is :signal(ground) {
       contacts[ground].touch_depth + contacts[ground].wipe <= contact.touch_depth
     }
   }
 }
 
 // The design really has the fault that the refusal describes.
-pub spec fn is_true_of(contacts: [Contact], refusal: Refusal) -> Bool {
+pub spec fn is_true_of(contacts: [Contact], unfitted: ContactSet, refusal: Refusal) -> Bool {
   match refusal {
     :too_many_contacts(fault) => fault.count == contacts.size and fault.count > 128
     :bad_length(fault) =>
-      0 <= fault.contact < contacts.size and not lengths_fit(contacts[fault.contact])
-    :not_a_ground(fault) => depends_on(contacts, fault.signal, fault.ground)
-      and not names_a_ground(contacts, fault.ground)
-    :early_signal(fault) => depends_on(contacts, fault.signal, fault.ground)
-      and names_a_ground(contacts, fault.ground)
+      is_fitted(contacts.size, unfitted, fault.contact) and not lengths_fit(contacts[fault.contact])
+    :not_a_ground(fault) => depends_on(contacts, unfitted, fault.signal, fault.ground)
+      and not names_a_ground(contacts, unfitted, fault.ground)
+    :early_signal(fault) => depends_on(contacts, unfitted, fault.signal, fault.ground)
+      and names_a_ground(contacts, unfitted, fault.ground)
       and fault.shortfall > 0
       and contacts[fault.signal].touch_depth + fault.shortfall
         == contacts[fault.ground].touch_depth + contacts[fault.ground].wipe
@@ -160,9 +173,9 @@ pub spec fn is_true_of(contacts: [Contact], refusal: Refusal) -> Bool {
 }
 
 // None of the design's faults should have been reported ahead of this one.
-pub spec fn comes_first(contacts: [Contact], refusal: Refusal) -> Bool {
+pub spec fn comes_first(contacts: [Contact], unfitted: ContactSet, refusal: Refusal) -> Bool {
   every other: Refusal {
-    if is_true_of(contacts, other) { rank(refusal) <= rank(other) }
+    if is_true_of(contacts, unfitted, other) { rank(refusal) <= rank(other) }
   }
 }
 
@@ -176,6 +189,13 @@ pub spec fn rank(refusal: Refusal) -> (Int, Int) {
   }
 }
 
-pub spec fn depends_on(contacts: [Contact], signal: Int, ground: Int) -> Bool {
-  0 <= signal < contacts.size and contacts[signal].role is :signal(named) and named == ground
+pub spec fn depends_on(
+  contacts: [Contact],
+  unfitted: ContactSet,
+  signal: Int,
+  ground: Int,
+) -> Bool {
+  is_fitted(contacts.size, unfitted, signal)
+    and contacts[signal].role is :signal(named)
+    and named == ground
 }

@@ -1,7 +1,7 @@
 // The sweep that jumps from one change to the next, so its time doesn't depend on the stroke's
 // length.
 
-import ./design { Contact, is_well_formed, is_within_limits }
+import ./design { Contact, is_fitted, is_well_formed, is_within_limits }
 import ./plain
 import ./sets { ContactSet, max_contacts, no_contacts }
 import ./steps { Step, changes_at, goes_deeper, has_step_at, is_right, is_sweep, only_one_is_right }
@@ -14,13 +14,13 @@ const hash_bits = 6
 // For each hash of a depth, the position of the latest change that has it. This is only a guess.
 type Recent = [u8; 1 << hash_bits]
 
-pub fn find_steps(contacts: [Contact]) -> List<Step> {
-  require is_within_limits(contacts)
-  proved require is_well_formed(contacts)
-  claim is_sweep(contacts, result)
+pub fn find_steps(contacts: [Contact], unfitted: ContactSet) -> List<Step> {
+  require is_within_limits(contacts, unfitted)
+  proved require is_well_formed(contacts, unfitted)
+  claim is_sweep(contacts, unfitted, result)
   claim same as plain.find_steps
 
-  changes = sorted_changes(contacts)
+  changes = sorted_changes(contacts, unfitted)
 
   var steps = List<Step>(), touching = no_contacts, wiped = no_contacts
   steps.reserve(changes.size)
@@ -37,7 +37,7 @@ pub fn find_steps(contacts: [Contact]) -> List<Step> {
     invariant is_union(changes, at, touching, wiped)
     invariant goes_deeper(steps)
     invariant every step in steps {
-      is_right(contacts, step) and changes_at(contacts, step.depth)
+      is_right(contacts, unfitted, step) and changes_at(contacts, unfitted, step.depth)
     }
 
     invariant at == changes.size or every step in steps { step.depth < changes[at].depth }
@@ -50,11 +50,16 @@ pub fn find_steps(contacts: [Contact]) -> List<Step> {
     wiped = wiped.union(change.wiped)
     if at + 1 == changes.size or changes[at + 1].depth != change.depth {
       step = Step { depth: change.depth, touching, wiped }
-      proof union_is_right(contacts, changes, at + 1, step)
-      proof only_one_is_right(contacts, step, plain.step_at(contacts, step.depth))
+      proof union_is_right(contacts, unfitted, changes, at + 1, step)
+      proof only_one_is_right(
+        contacts,
+        unfitted,
+        step,
+        plain.step_at(contacts, unfitted, step.depth),
+      )
 
       // The plain sweep finds nothing in the micrometres that this one jumps over.
-      prove every depth in checked..step.depth { not changes_at(contacts, depth) }
+      prove every depth in checked..step.depth { not changes_at(contacts, unfitted, depth) }
       prove every depth in checked..step.depth + 1 { plain.find_steps.after(depth).steps == steps }
 
       steps.push(step)
@@ -62,7 +67,10 @@ pub fn find_steps(contacts: [Contact]) -> List<Step> {
     }
   }
 
-  prove every depth in checked..plain.find_steps.passes() { not changes_at(contacts, depth) }
+  prove every depth in checked..plain.find_steps.passes() {
+    not changes_at(contacts, unfitted, depth)
+  }
+
   prove every depth in checked..plain.find_steps.passes() + 1 {
     plain.find_steps.after(depth).steps == steps
   }
@@ -70,27 +78,29 @@ pub fn find_steps(contacts: [Contact]) -> List<Step> {
   steps
 }
 
-fn sorted_changes(contacts: [Contact]) -> List<Change> {
-  require is_within_limits(contacts)
-  proved require is_well_formed(contacts)
-  claim are_changes_of(contacts, contacts.size, result) and is_in_order(result)
+fn sorted_changes(contacts: [Contact], unfitted: ContactSet) -> List<Change> {
+  require is_within_limits(contacts, unfitted)
+  proved require is_well_formed(contacts, unfitted)
+  claim are_changes_of(contacts, unfitted, contacts.size, result) and is_in_order(result)
 
-  var changes = list_changes(contacts)
+  var changes = list_changes(contacts, unfitted)
   changes.sort_by_int(change => change.depth)
   changes
 }
 
 // Most connectors have only a few lengths of pin, so contacts that share a depth are put in one
 // change, which leaves little to sort. A depth can still come up twice, if its hash collides.
-fn list_changes(contacts: [Contact]) -> List<Change> {
-  require is_within_limits(contacts)
-  proved require is_well_formed(contacts)
-  claim are_changes_of(contacts, contacts.size, result)
+fn list_changes(contacts: [Contact], unfitted: ContactSet) -> List<Change> {
+  require is_within_limits(contacts, unfitted)
+  proved require is_well_formed(contacts, unfitted)
+  claim are_changes_of(contacts, unfitted, contacts.size, result)
 
   var changes = List<Change>(), recent: Recent = [0; 1 << hash_bits]
   for number, contact in contacts {
     invariant changes.size <= 2 * number
-    invariant are_changes_of(contacts, number, changes)
+    invariant are_changes_of(contacts, unfitted, number, changes)
+
+    if unfitted.has(number) { continue }
 
     touch = find_or_add(edit changes, edit recent, contact.touch_depth)
     changes[touch].touching = changes[touch].touching.including(number)
@@ -125,25 +135,31 @@ fn hash(depth: Int) -> Int {
 // The rest of this file is for the proofs.
 
 // Everything in this change really happens at its depth.
-spec fn is_genuine(contacts: [Contact], change: Change) -> Bool {
-  changes_at(contacts, change.depth) and every n in 0..max_contacts {
+spec fn is_genuine(contacts: [Contact], unfitted: ContactSet, change: Change) -> Bool {
+  changes_at(contacts, unfitted, change.depth) and every n in 0..max_contacts {
     (if change.touching.has(n) {
-      n < contacts.size and contacts[n].touch_depth == change.depth
+      is_fitted(contacts.size, unfitted, n) and contacts[n].touch_depth == change.depth
     })
       and (if change.wiped.has(n) {
-        n < contacts.size and contacts[n].touch_depth + contacts[n].wipe == change.depth
+        is_fitted(contacts.size, unfitted, n)
+          and contacts[n].touch_depth + contacts[n].wipe == change.depth
       })
   }
 }
 
-// The changes are all genuine, and leave out nothing about the first `count` contacts.
-spec fn are_changes_of(contacts: [Contact], count: Int, changes: [Change]) -> Bool {
-  (every change in changes { is_genuine(contacts, change) })
+// The changes are all genuine, and leave out no fitted one of the first `count` contacts.
+spec fn are_changes_of(
+  contacts: [Contact],
+  unfitted: ContactSet,
+  count: Int,
+  changes: [Change],
+) -> Bool {
+  (every change in changes { is_genuine(contacts, unfitted, change) })
     and (every n in 0..min(count, max_contacts) {
-      any change in changes { change.touching.has(n) }
+      unfitted.has(n) or any change in changes { change.touching.has(n) }
     })
     and (every n in 0..min(count, max_contacts) {
-      any change in changes { change.wiped.has(n) }
+      unfitted.has(n) or any change in changes { change.wiped.has(n) }
     })
 }
 
@@ -165,9 +181,15 @@ spec fn is_union(changes: [Change], count: Int, touching: ContactSet, wiped: Con
 }
 
 // Putting together all the changes down to a depth gives the right sets for that depth.
-proof fn union_is_right(contacts: [Contact], changes: [Change], count: Int, step: Step) {
-  require are_changes_of(contacts, contacts.size, changes)
+proof fn union_is_right(
+  contacts: [Contact],
+  unfitted: ContactSet,
+  changes: [Change],
+  count: Int,
+  step: Step,
+) {
+  require are_changes_of(contacts, unfitted, contacts.size, changes)
   require is_union(changes, count, step.touching, step.wiped)
   require every k in 0..changes.size { (k < count) == (changes[k].depth <= step.depth) }
-  claim is_right(contacts, step)
+  claim is_right(contacts, unfitted, step)
 }

@@ -12,7 +12,7 @@ import ./design
 import ./fast
 import ./pins { are_sound, are_well_formed, drawn_part, find_pin_refusal, is_first_fault }
 import ./report
-import ./sets
+import ./sets { no_contacts }
 import ./steps { are_nested, goes_deeper, is_sweep, sets_at }
 
 pub const max_contacts = sets.max_contacts
@@ -39,25 +39,28 @@ pub type Stroke { pub readonly insertion: List<Step> }
 
 // Sweeps a design's stroke. A contact's number is its position in the list.
 pub fn sweep(contacts: [Contact]) -> Stroke fails Refusal {
-  claim succeeds == design.is_sound(contacts)
-  claim if fails refusal { design.is_true_of(contacts, refusal) }
-  claim if fails refusal { design.comes_first(contacts, refusal) }
-  claim if succeeds { is_sweep(contacts, result.insertion) }
+  claim succeeds == design.is_sound(contacts, no_contacts)
+  claim if fails refusal { design.is_true_of(contacts, no_contacts, refusal) }
+  claim if fails refusal { design.comes_first(contacts, no_contacts, refusal) }
+  claim if succeeds { is_sweep(contacts, no_contacts, result.insertion) }
   claim terminates
 
   if design.find_refusal(contacts) is some(refusal) { fail refusal }
-  Stroke { insertion: fast.find_steps(contacts) }
+  Stroke { insertion: fast.find_steps(contacts, no_contacts) }
 }
 
 // Sweeps a design that has tolerances. It's refused if any part has an early signal, and otherwise
-// the stroke is the one that's drawn.
-pub fn sweep_pins(pins: [Pin]) -> Stroke fails Refusal {
-  claim succeeds == are_sound(pins)
-  claim if fails refusal { is_first_fault(pins, refusal) }
-  claim if succeeds { is_sweep(pins.map(pin => pin.contact), result.insertion) }
+// the stroke is the one that's drawn. Unfitted contacts are left out, and the rest keep their
+// numbers.
+pub fn sweep_pins(pins: [Pin], unfitted: ContactSet = no_contacts) -> Stroke fails Refusal {
+  claim succeeds == are_sound(pins, unfitted)
+  claim if fails refusal { is_first_fault(pins, unfitted, refusal) }
+  claim if succeeds {
+    is_sweep(pins.map(pin => pin.contact), unfitted, result.insertion)
+  }
 
-  if find_pin_refusal(pins) is some(refusal) { fail refusal }
-  Stroke { insertion: fast.find_steps(drawn_part(pins)) }
+  if find_pin_refusal(pins, unfitted) is some(refusal) { fail refusal }
+  Stroke { insertion: fast.find_steps(drawn_part(pins, unfitted), unfitted) }
 }
 
 // Returns the same steps, deepest first. Each gives the sets at its depth, which is the last one
@@ -80,11 +83,14 @@ pub fn Stroke.at(self, depth: Int) -> Step {
 // Returns a row for each signal, from the smallest worst margin up, with ties by signal number.
 // Early signals aren't refused here, so that they can all be mended in one pass.
 pub fn margins(pins: [Pin]) -> List<Margin> fails Refusal {
-  claim succeeds == are_well_formed(pins)
-  claim if fails refusal { is_first_fault(pins, refusal) }
+  claim succeeds == are_well_formed(pins, no_contacts)
+  claim if fails refusal { is_first_fault(pins, no_contacts, refusal) }
   claim if succeeds { report.is_report(pins, result) }
 
-  if find_pin_refusal(pins) is some(refusal) and refusal is not :early_signal(_) { fail refusal }
+  if find_pin_refusal(pins, no_contacts) is some(refusal) and refusal is not :early_signal(_) {
+    fail refusal
+  }
+
   report.list_margins(pins)
 }
 
@@ -95,11 +101,11 @@ pub type Band { pub readonly insertion: List<BandStep> }
 
 // Works out a design's band. It's refused just when, and as, `sweep_pins` is.
 pub fn band(pins: [Pin]) -> Band fails Refusal {
-  claim succeeds == are_sound(pins)
-  claim if fails refusal { is_first_fault(pins, refusal) }
+  claim succeeds == are_sound(pins, no_contacts)
+  claim if fails refusal { is_first_fault(pins, no_contacts, refusal) }
   claim if succeeds { is_band(pins, result.insertion) }
 
-  if find_pin_refusal(pins) is some(refusal) { fail refusal }
+  if find_pin_refusal(pins, no_contacts) is some(refusal) { fail refusal }
   Band { insertion: bands.find_band_steps(pins) }
 }
 

@@ -82,8 +82,10 @@ fn any_sound_design(spread: Int) -> List<Contact> {
 test "a sound design has the right sets at every micrometre" (spread: u8) {
   contacts = any_sound_design(1 + spread % 40)
   stroke = sweep(contacts)
-  expect stroke.insertion == plain.find_steps(contacts)
-  for depth in -1..170 { expect stroke.at(depth) == plain.step_at(contacts, depth) }
+  expect stroke.insertion == plain.find_steps(contacts, no_contacts)
+  for depth in -1..170 {
+    expect stroke.at(depth) == plain.step_at(contacts, no_contacts, depth)
+  }
 }
 
 test "no step has a signal without its wiped ground, or drops a contact" (scale: u8) {

@@ -7,7 +7,7 @@ import ./makeorder { band, margins, sweep, sweep_pins }
 import ./pins { Pin, are_sound, are_well_formed, earliest_part, is_part, latest_part, worst_part }
 import ./plain
 import ./report { Margin, margin_between }
-import ./sets { ContactSet }
+import ./sets { ContactSet, no_contacts }
 import ./steps { Step, contains, is_right, is_touching, is_wiped, loses_nothing }
 
 // Wiped contacts are touching, and each signal that's touching has its ground, already wiped.
@@ -25,7 +25,7 @@ spec fn is_seated(contacts: [Contact], step: Step) -> Bool {
 }
 
 pub fn insert(contacts: [Contact]) -> List<Step> {
-  claim succeeds == is_sound(contacts)
+  claim succeeds == is_sound(contacts, no_contacts)
   claim if succeeds {
     every step in result { is_safe(contacts, step) }
   }
@@ -44,7 +44,7 @@ pub fn insert(contacts: [Contact]) -> List<Step> {
 }
 
 pub fn withdraw(contacts: [Contact]) -> List<Step> {
-  claim succeeds == is_sound(contacts)
+  claim succeeds == is_sound(contacts, no_contacts)
   claim if succeeds {
     every step in result { is_safe(contacts, step) }
   }
@@ -57,8 +57,11 @@ pub fn withdraw(contacts: [Contact]) -> List<Step> {
 }
 
 pub fn look_up(contacts: [Contact], depth: Int) -> Step {
-  claim succeeds == is_sound(contacts)
-  claim if succeeds { result.depth == depth and is_right(contacts, result) }
+  claim succeeds == is_sound(contacts, no_contacts)
+  claim if succeeds {
+    result.depth == depth and is_right(contacts, no_contacts, result)
+  }
+
   claim if succeeds { is_safe(contacts, result) }
 
   sweep(contacts).at(depth)
@@ -66,19 +69,25 @@ pub fn look_up(contacts: [Contact], depth: Int) -> Step {
 
 pub fn push_deeper(contacts: [Contact], from: Int, to: Int) -> (Step, Step) {
   require from <= to
-  claim succeeds == is_sound(contacts)
-  claim if succeeds { is_right(contacts, result.0) and result.0.depth == from }
-  claim if succeeds { is_right(contacts, result.1) and result.1.depth == to }
+  claim succeeds == is_sound(contacts, no_contacts)
+  claim if succeeds {
+    is_right(contacts, no_contacts, result.0) and result.0.depth == from
+  }
+
+  claim if succeeds {
+    is_right(contacts, no_contacts, result.1) and result.1.depth == to
+  }
+
   claim if succeeds { loses_nothing(result.0, result.1) }
 
   (look_up(contacts, from), look_up(contacts, to))
 }
 
 pub fn matches_every_micrometre(contacts: [Contact]) -> Bool {
-  claim succeeds == is_sound(contacts)
+  claim succeeds == is_sound(contacts, no_contacts)
   claim if succeeds { result }
 
-  sweep(contacts).insertion == plain.find_steps(contacts)
+  sweep(contacts).insertion == plain.find_steps(contacts, no_contacts)
 }
 
 // A signal isn't called early for nothing. Had the plug been pushed in, it would have touched
@@ -88,7 +97,7 @@ pub fn is_exposed_as_reported(contacts: [Contact], depth: Int) -> Bool {
 
   _ = sweep(contacts) catch refusal {
     :early_signal(fault) = refusal else return true
-    step = plain.step_at(contacts, depth)
+    step = plain.step_at(contacts, no_contacts, depth)
     start = contacts[fault.signal].touch_depth
     is_exposed = step.touching.has(fault.signal) and not step.wiped.has(fault.ground)
     return is_exposed == (start <= depth < start + fault.shortfall)
@@ -101,8 +110,8 @@ pub fn is_exposed_as_reported(contacts: [Contact], depth: Int) -> Bool {
 // signal.
 pub fn check_tolerances(pins: [Pin]) {
   claim succeeds
-    == (are_well_formed(pins) and every part: List<Contact> {
-      if is_part(pins, part) { is_sound(part) }
+    == (are_well_formed(pins, no_contacts) and every part: List<Contact> {
+      if is_part(pins, no_contacts, part) { is_sound(part, no_contacts) }
     })
 
   // A shortfall is the largest that any part has.
@@ -110,7 +119,10 @@ pub fn check_tolerances(pins: [Pin]) {
     is_smallest_margin(pins, fault.signal, fault.ground, -fault.shortfall)
   }
 
-  proof if are_well_formed(pins) { prove is_part(pins, worst_part(pins)) }
+  proof if are_well_formed(pins, no_contacts) {
+    prove is_part(pins, no_contacts, worst_part(pins, no_contacts))
+  }
+
   _ = sweep_pins(pins)
 }
 
@@ -119,15 +131,15 @@ spec fn is_smallest_margin(pins: [Pin], signal: Int, ground: Int, margin: Int) -
   0 <= signal < pins.size
     and 0 <= ground < pins.size
     and (any part: List<Contact> {
-      is_part(pins, part) and margin_between(part[signal], part[ground]) == margin
+      is_part(pins, no_contacts, part) and margin_between(part[signal], part[ground]) == margin
     })
     and every part: List<Contact> {
-      if is_part(pins, part) { margin_between(part[signal], part[ground]) >= margin }
+      if is_part(pins, no_contacts, part) { margin_between(part[signal], part[ground]) >= margin }
     }
 }
 
 pub fn report_margins(pins: [Pin]) -> List<Margin> {
-  claim succeeds == are_well_formed(pins)
+  claim succeeds == are_well_formed(pins, no_contacts)
   claim if succeeds {
     every row in result { is_smallest_margin(pins, row.signal, row.ground, row.worst) }
   }
@@ -137,7 +149,7 @@ pub fn report_margins(pins: [Pin]) -> List<Margin> {
 
 // Tolerances don't change an accepted design's stroke, so all that's proved of `sweep` holds of it.
 pub fn is_stroke_as_drawn(pins: [Pin]) -> Bool {
-  claim succeeds == are_sound(pins)
+  claim succeeds == are_sound(pins, no_contacts)
   claim if succeeds { result }
 
   sweep_pins(pins).insertion == sweep(pins.map(pin => pin.contact)).insertion
@@ -155,15 +167,17 @@ pub fn is_band_refused_as_sweep_is(pins: [Pin]) -> Bool {
 // The four sets are just what checking every part would give.
 spec fn matches_every_part(pins: [Pin], step: BandStep) -> Bool {
   every n: Int {
-    step.may_be_touching.has(n)
-        == (any part: List<Contact> { is_part(pins, part) and is_touching(part, n, step.depth) })
+    step.may_be_touching.has(n) == (any part: List<Contact> {
+      is_part(pins, no_contacts, part) and is_touching(part, no_contacts, n, step.depth)
+    })
       and step.surely_touching.has(n) == (every part: List<Contact> {
-        if is_part(pins, part) { is_touching(part, n, step.depth) }
+        if is_part(pins, no_contacts, part) { is_touching(part, no_contacts, n, step.depth) }
       })
-      and step.may_be_wiped.has(n)
-        == (any part: List<Contact> { is_part(pins, part) and is_wiped(part, n, step.depth) })
+      and step.may_be_wiped.has(n) == (any part: List<Contact> {
+        is_part(pins, no_contacts, part) and is_wiped(part, no_contacts, n, step.depth)
+      })
       and step.surely_wiped.has(n) == (every part: List<Contact> {
-        if is_part(pins, part) { is_wiped(part, n, step.depth) }
+        if is_part(pins, no_contacts, part) { is_wiped(part, no_contacts, n, step.depth) }
       })
   }
 }
@@ -178,14 +192,15 @@ spec fn is_surely_safe(pins: [Pin], step: BandStep) -> Bool {
 }
 
 proof fn right_sets_match_every_part(pins: [Pin], step: BandStep) {
-  require are_well_formed(pins), has_right_sets(pins, step)
+  require are_well_formed(pins, no_contacts), has_right_sets(pins, step)
   claim matches_every_part(pins, step)
 
-  prove is_part(pins, earliest_part(pins)) and is_part(pins, latest_part(pins))
+  prove is_part(pins, no_contacts, earliest_part(pins, no_contacts))
+    and is_part(pins, no_contacts, latest_part(pins, no_contacts))
 }
 
 pub fn insert_band(pins: [Pin]) -> List<BandStep> {
-  claim succeeds == are_sound(pins)
+  claim succeeds == are_sound(pins, no_contacts)
   claim if succeeds {
     every step in result {
       matches_every_part(pins, step) and is_surely_safe(pins, step)
@@ -206,7 +221,7 @@ pub fn insert_band(pins: [Pin]) -> List<BandStep> {
 }
 
 pub fn look_up_band(pins: [Pin], depth: Int) -> BandStep {
-  claim succeeds == are_sound(pins)
+  claim succeeds == are_sound(pins, no_contacts)
   claim if succeeds { result.depth == depth and has_right_sets(pins, result) }
   claim if succeeds {
     matches_every_part(pins, result) and is_surely_safe(pins, result)
@@ -219,7 +234,7 @@ pub fn look_up_band(pins: [Pin], depth: Int) -> BandStep {
 
 pub fn push_band_deeper(pins: [Pin], from: Int, to: Int) -> (BandStep, BandStep) {
   require from <= to
-  claim succeeds == are_sound(pins)
+  claim succeeds == are_sound(pins, no_contacts)
   claim if succeeds { band_loses_nothing(result.0, result.1) }
 
   (look_up_band(pins, from), look_up_band(pins, to))
@@ -228,7 +243,7 @@ pub fn push_band_deeper(pins: [Pin], from: Int, to: Int) -> (BandStep, BandStep)
 // The band has a step at a depth exactly when one of its sets was different 1 µm shallower.
 pub fn has_steps_just_at_changes(pins: [Pin], depth: Int) -> Bool {
   require depth > Int.min_value()
-  claim succeeds == are_sound(pins)
+  claim succeeds == are_sound(pins, no_contacts)
   claim if succeeds { result }
 
   steps = band(pins).insertion

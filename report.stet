@@ -2,13 +2,14 @@
 
 import ./design { Contact }
 import ./pins { Pin, are_grounds_in_range, are_within_limits, has_signal, worst_margin }
+import ./sets { no_contacts }
 
 // How far past the depth where its ground finishes wiping a signal touches: as it's drawn, and in
 // the part where that's smallest. A negative margin means that the signal is early.
 pub data Margin { signal: Int, ground: Int, drawn: Int, worst: Int }
 
 pub fn list_margins(pins: [Pin]) -> List<Margin> {
-  require are_within_limits(pins), are_grounds_in_range(pins)
+  require are_within_limits(pins, no_contacts), are_grounds_in_range(pins, no_contacts)
   claim is_report(pins, result)
 
   var rows = List<Margin>()
@@ -63,7 +64,7 @@ pub spec fn is_report(pins: [Pin], rows: [Margin]) -> Bool {
 }
 
 spec fn is_right_row(pins: [Pin], row: Margin) -> Bool {
-  has_signal(pins, row.signal, row.ground)
+  has_signal(pins, no_contacts, row.signal, row.ground)
     and 0 <= row.ground < pins.size
     and row.drawn == margin_between(pins[row.signal].contact, pins[row.ground].contact)
     and row.worst == worst_margin(pins[row.signal], pins[row.ground])

@@ -1,6 +1,6 @@
 // What a sweep reports, and what it means for that to be right.
 
-import ./design { Contact }
+import ./design { Contact, is_fitted }
 import ./sets { ContactSet, max_contacts, no_contacts, same_members_are_equal }
 
 // The contacts that are touching, and those that are fully wiped, at one depth.
@@ -10,7 +10,9 @@ pub data Step { depth: Int, touching: ContactSet, wiped: ContactSet }
 pub fn sets_at(steps: [Step], depth: Int) -> Step {
   claim result.depth == depth
   claim every contacts: List<Contact> {
-    if is_sweep(contacts, steps) { is_right(contacts, result) }
+    every unfitted: ContactSet {
+      if is_sweep(contacts, unfitted, steps) { is_right(contacts, unfitted, result) }
+    }
   }
 
   passed = steps.partition_point(step => step.depth <= depth)
@@ -21,26 +23,33 @@ pub fn sets_at(steps: [Step], depth: Int) -> Step {
   Step { ..steps[passed - 1], depth }
 }
 
-pub spec fn is_touching(contacts: [Contact], number: Int, depth: Int) -> Bool {
-  0 <= number < contacts.size and contacts[number].touch_depth <= depth
+pub spec fn is_touching(
+  contacts: [Contact],
+  unfitted: ContactSet,
+  number: Int,
+  depth: Int,
+) -> Bool {
+  is_fitted(contacts.size, unfitted, number) and contacts[number].touch_depth <= depth
 }
 
-pub spec fn is_wiped(contacts: [Contact], number: Int, depth: Int) -> Bool {
-  0 <= number < contacts.size and contacts[number].touch_depth + contacts[number].wipe <= depth
+pub spec fn is_wiped(contacts: [Contact], unfitted: ContactSet, number: Int, depth: Int) -> Bool {
+  is_fitted(contacts.size, unfitted, number)
+    and contacts[number].touch_depth + contacts[number].wipe <= depth
 }
 
 // The step's sets have just the contacts that they should at its depth.
-pub spec fn is_right(contacts: [Contact], step: Step) -> Bool {
+pub spec fn is_right(contacts: [Contact], unfitted: ContactSet, step: Step) -> Bool {
   every n in 0..max_contacts {
-    step.touching.has(n) == is_touching(contacts, n, step.depth)
-      and step.wiped.has(n) == is_wiped(contacts, n, step.depth)
+    step.touching.has(n) == is_touching(contacts, unfitted, n, step.depth)
+      and step.wiped.has(n) == is_wiped(contacts, unfitted, n, step.depth)
   }
 }
 
-// Some contact begins to touch, or finishes wiping, at this depth.
-pub spec fn changes_at(contacts: [Contact], depth: Int) -> Bool {
-  any contact in contacts {
-    contact.touch_depth == depth or contact.touch_depth + contact.wipe == depth
+// Some fitted contact begins to touch, or finishes wiping, at this depth.
+pub spec fn changes_at(contacts: [Contact], unfitted: ContactSet, depth: Int) -> Bool {
+  any n, contact in contacts {
+    not unfitted.has(n)
+      and (contact.touch_depth == depth or contact.touch_depth + contact.wipe == depth)
   }
 }
 
@@ -74,19 +83,21 @@ pub spec fn has_step_at(steps: [Step], depth: Int) -> Bool {
 }
 
 // There's one step, with the right sets, for each depth at which something changes, and no other.
-pub spec fn is_sweep(contacts: [Contact], steps: [Step]) -> Bool {
+pub spec fn is_sweep(contacts: [Contact], unfitted: ContactSet, steps: [Step]) -> Bool {
   goes_deeper(steps)
     and (every step in steps {
-      is_right(contacts, step) and changes_at(contacts, step.depth)
+      is_right(contacts, unfitted, step) and changes_at(contacts, unfitted, step.depth)
     })
-    and every contact in contacts {
-      has_step_at(steps, contact.touch_depth)
-        and has_step_at(steps, contact.touch_depth + contact.wipe)
+    and every n, contact in contacts {
+      if not unfitted.has(n) {
+        has_step_at(steps, contact.touch_depth)
+          and has_step_at(steps, contact.touch_depth + contact.wipe)
+      }
     }
 }
 
-pub proof fn only_one_is_right(contacts: [Contact], a: Step, b: Step) {
-  require is_right(contacts, a), is_right(contacts, b), a.depth == b.depth
+pub proof fn only_one_is_right(contacts: [Contact], unfitted: ContactSet, a: Step, b: Step) {
+  require is_right(contacts, unfitted, a), is_right(contacts, unfitted, b), a.depth == b.depth
   claim a == b
 
   same_members_are_equal(a.touching, b.touching)

@@ -1,0 +1,136 @@
+import makeorder { ContactNumber, ContactSet, Pin, Refusal, Step, sweep_pins }
+
+const housing = [
+  Pin.ground(200, 600),
+  Pin.signal(800, 500, ground: 0),
+  Pin.signal(900, 100, ground: 0),
+  Pin.signal(900, 400, ground: 0),
+]
+
+// Signal 1 is early as it's drawn, and signal 2 only in some parts.
+const tight = [
+  Pin.ground(200, 600, early: 25, late: 25),
+  Pin.signal(650, 500, ground: 0),
+  Pin.signal(800, 500, ground: 0, early: 25, late: 25),
+  Pin.signal(850, 500, ground: 0, early: 25, late: 25),
+]
+
+const with_spare = [Pin.ground(50, 5000), Pin.ground(200, 600), Pin.signal(800, 500, ground: 1)]
+
+const faulty = [
+  Pin.ground(100, 20),
+  Pin.signal(-5, 20, ground: 0),
+  Pin.signal(500, 20, ground: 9),
+  Pin.signal(120, 30, ground: 0),
+]
+
+fn ladder(size: Int) -> List<Pin> {
+  List.filled_by(size, n => {
+    if n == 0 { Pin.ground(10, 5) } else { Pin.signal(10 * (n + 1), 5, ground: 0) }
+  })
+}
+
+fn describe(step: Step) -> Text { "{step.depth}: {step.touching}, {step.wiped}" }
+
+fn depths(pins: [Pin], unfitted: ContactSet) -> List<Int> {
+  sweep_pins(pins, unfitted).insertion.map(step => step.depth)
+}
+
+fn sweep_refusal(pins: [Pin], unfitted: ContactSet) -> Refusal? {
+  _ = sweep_pins(pins, unfitted) catch refusal { return refusal }
+  none
+}
+
+fn verdict(pins: [Pin], numbers: [ContactNumber]) -> Text {
+  unfitted = ContactSet.of(numbers)
+  refusal = sweep_refusal(pins, unfitted)
+  if refusal is some(fault) { "{fault}" } else { "accepted" }
+}
+
+test "an unfitted contact is in no set and makes no step, and the rest keep their numbers" {
+  unfitted = ContactSet.of([2])
+  steps: List<Text> = [
+    "200: [0], []",
+    "800: [0, 1], [0]",
+    "900: [0, 1, 3], [0]",
+    "1300: [0, 1, 3], [0, 1, 3]",
+  ]
+
+  stroke = sweep_pins(housing, unfitted)
+  expect stroke.insertion.map(describe) == steps
+  expect stroke.withdrawal().map(describe) == steps.reversed()
+  expect describe(stroke.at(1000)) == "1000: [0, 1, 3], [0]"
+}
+
+test "an unfitted signal isn't early, and doesn't hide one that is" {
+  expect verdict(tight, []) == "signal 1 touches 175 µm before ground 0 is wiped"
+  expect verdict(tight, [1]) == "signal 2 touches 50 µm before ground 0 is wiped"
+}
+
+test "a design is accepted once its early signals are unfitted" {
+  unfitted = ContactSet.of([1, 2])
+  expect depths(tight, unfitted) == [200, 800, 850, 1350]
+}
+
+test "an unfitted ground neither starts the stroke nor ends it" {
+  unfitted = ContactSet.of([0])
+  stroke = sweep_pins(with_spare, unfitted)
+  expect stroke.insertion.map(describe)
+    == ["200: [1], []", "800: [1, 2], [1]", "1300: [1, 2], [1, 2]"]
+  expect describe(stroke.at(50)) == "50: [], []"
+}
+
+test "an unfitted contact can't have a bad length or name a bad ground" {
+  expect verdict(faulty, []) == "contact 1 has a negative or overflowing depth, wipe or tolerance"
+  expect verdict(faulty, [1]) == "signal 2 depends on 9, which isn't a ground"
+
+  unfitted = ContactSet.of([1, 2])
+  expect depths(faulty, unfitted) == [100, 120, 150]
+}
+
+test "nothing is worked out from an unfitted contact's numbers" {
+  (a, b) = (each(Int.min_value(), Int.max_value()), each(Int.min_value(), Int.max_value()))
+  spare = each(Pin.ground(a, b, early: b, late: a), Pin.signal(a, a, ground: b, early: b, late: b))
+  expect verdict([Pin.ground(200, 600), spare], [1]) == "accepted"
+  expect depths([Pin.ground(200, 600), spare], ContactSet.of([1])) == [200, 800]
+}
+
+test "a fitted signal whose ground is unfitted is refused" {
+  expect verdict(housing, [0]) == "signal 1 depends on 0, which isn't a ground"
+  expect verdict(housing, [0, 1, 2]) == "signal 3 depends on 0, which isn't a ground"
+  expect verdict([Pin.signal(0, 0, ground: 1), Pin.ground(Int.max_value(), 1)], [1])
+    == "signal 0 depends on 1, which isn't a ground"
+}
+
+test "an unfitted ground takes a bad ground's place in the order of faults" {
+  expect verdict(faulty, [0]) == "contact 1 has a negative or overflowing depth, wipe or tolerance"
+  expect verdict(faulty, [0, 1]) == "signal 2 depends on 9, which isn't a ground"
+  expect verdict(faulty + [Pin.signal(0, 0, ground: 9)], [0, 1, 2])
+    == "signal 3 depends on 0, which isn't a ground"
+  expect verdict(tight + [Pin.ground(0, 0), Pin.signal(0, 0, ground: 4)], [4])
+    == "signal 5 depends on 4, which isn't a ground"
+}
+
+test "with every contact unfitted, there's nothing to give" {
+  unfitted = ContactSet.of([0, 1, 2, 3])
+  expect depths(housing, unfitted).is_empty()
+}
+
+test "a number that the design doesn't reach changes nothing" {
+  unfitted = ContactSet.of([4, 127])
+  expect depths(housing, unfitted) == [200, 800, 900, 1000, 1300]
+  expect sweep_pins(housing, unfitted).insertion == sweep_pins(housing).insertion
+}
+
+test "contacts can be unfitted in both halves of the largest design" {
+  unfitted = ContactSet.of([63, 64, 127])
+  others = List.filled_by(128, n => n).filter(n => n != 63 and n != 64 and n != 127)
+
+  steps = sweep_pins(ladder(128), unfitted).insertion
+  expect steps.size == 250 and describe(steps[249]) == "1275: {others}, {others}"
+}
+
+test "unfitted contacts count towards the limit" {
+  expect verdict(ladder(129), [63, 64, 127])
+    == "the design has 129 contacts, and the most allowed is 128"
+}
