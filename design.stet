@@ -68,7 +68,9 @@ pub fn find_refusal(contacts: [Contact], unfitted: ContactSet = no_contacts) -> 
   claim if result is some(refusal) { comes_first(contacts, unfitted, refusal) }
   claim if result is none { is_within_limits(contacts, unfitted) }
   claim if result is none or result is some(:early_signal(_)) {
-    every n, contact in contacts { unfitted.has(n) or contact.has_ground_below(contacts.size) }
+    every n, contact in contacts {
+      unfitted.has(n) or contact.has_fitted_ground(contacts.size, unfitted)
+    }
   }
 
   if contacts.size > max_contacts {
@@ -111,9 +113,9 @@ internal fn Contact.has_valid_lengths(self) -> Bool {
   @touch_depth >= 0 and 0 <= @wipe <= Int.max_value() - @touch_depth
 }
 
-// Any ground that the contact depends on has a number that a design of this size could have.
-internal fn Contact.has_ground_below(self, size: Int) -> Bool {
-  if @role is :signal(ground) { 0 <= ground < size } else { true }
+// Any ground that the contact depends on is one of a design of this size, and is fitted.
+internal fn Contact.has_fitted_ground(self, size: Int, unfitted: ContactSet) -> Bool {
+  if @role is :signal(ground) { 0 <= ground < size and not unfitted.has(ground) } else { true }
 }
 
 fn is_ground(contacts: [Contact], unfitted: ContactSet, number: Int) -> Bool {

@@ -80,18 +80,18 @@ pub fn Stroke.at(self, depth: Int) -> Step {
   sets_at(@insertion, depth)
 }
 
-// Returns a row for each signal, from the smallest worst margin up, with ties by signal number.
-// Early signals aren't refused here, so that they can all be mended in one pass.
-pub fn margins(pins: [Pin]) -> List<Margin> fails Refusal {
-  claim succeeds == are_well_formed(pins, no_contacts)
-  claim if fails refusal { is_first_fault(pins, no_contacts, refusal) }
-  claim if succeeds { report.is_report(pins, result) }
+// Returns a row for each fitted signal, from the smallest worst margin up, with ties by signal
+// number. Early signals aren't refused here, so that they can all be mended in one pass.
+pub fn margins(pins: [Pin], unfitted: ContactSet = no_contacts) -> List<Margin> fails Refusal {
+  claim succeeds == are_well_formed(pins, unfitted)
+  claim if fails refusal { is_first_fault(pins, unfitted, refusal) }
+  claim if succeeds { report.is_report(pins, unfitted, result) }
 
-  if find_pin_refusal(pins, no_contacts) is some(refusal) and refusal is not :early_signal(_) {
+  if find_pin_refusal(pins, unfitted) is some(refusal) and refusal is not :early_signal(_) {
     fail refusal
   }
 
-  report.list_margins(pins)
+  report.list_margins(pins, unfitted)
 }
 
 // The tolerance band of a design that was accepted. It has a step for each depth at which any of

@@ -32,9 +32,7 @@ pub fn find_pin_refusal(pins: [Pin], unfitted: ContactSet) -> Refusal? {
   claim if result is some(refusal) { is_first_fault(pins, unfitted, refusal) }
   claim (result is none or result is some(:early_signal(_))) == are_well_formed(pins, unfitted)
   claim if result is none or result is some(:early_signal(_)) { are_within_limits(pins, unfitted) }
-  claim if result is none or result is some(:early_signal(_)) {
-    are_grounds_in_range(pins, unfitted)
-  }
+  claim if result is none or result is some(:early_signal(_)) { are_grounds_fitted(pins, unfitted) }
 
   if pins.size > max_contacts {
     return :too_many_contacts(TooManyContacts { count: pins.size })
@@ -104,8 +102,10 @@ pub fn are_within_limits(pins: [Pin], unfitted: ContactSet) -> Bool {
   pins.size <= max_contacts and every n, pin in pins { unfitted.has(n) or pin.has_valid_lengths() }
 }
 
-pub fn are_grounds_in_range(pins: [Pin], unfitted: ContactSet) -> Bool {
-  every n, pin in pins { unfitted.has(n) or pin.contact.has_ground_below(pins.size) }
+pub fn are_grounds_fitted(pins: [Pin], unfitted: ContactSet) -> Bool {
+  every n, pin in pins {
+    unfitted.has(n) or pin.contact.has_fitted_ground(pins.size, unfitted)
+  }
 }
 
 fn Pin.has_valid_lengths(self) -> Bool {

@@ -1,23 +1,23 @@
 // The margin report, which says how close each signal comes to being early.
 
-import ./design { Contact }
-import ./pins { Pin, are_grounds_in_range, are_within_limits, has_signal, worst_margin }
-import ./sets { no_contacts }
+import ./design { Contact, is_fitted }
+import ./pins { Pin, are_grounds_fitted, are_within_limits, has_signal, worst_margin }
+import ./sets { ContactSet }
 
 // How far past the depth where its ground finishes wiping a signal touches: as it's drawn, and in
 // the part where that's smallest. A negative margin means that the signal is early.
 pub data Margin { signal: Int, ground: Int, drawn: Int, worst: Int }
 
-pub fn list_margins(pins: [Pin]) -> List<Margin> {
-  require are_within_limits(pins, no_contacts), are_grounds_in_range(pins, no_contacts)
-  claim is_report(pins, result)
+pub fn list_margins(pins: [Pin], unfitted: ContactSet) -> List<Margin> {
+  require are_within_limits(pins, unfitted), are_grounds_fitted(pins, unfitted)
+  claim is_report(pins, unfitted, result)
 
   var rows = List<Margin>()
   for signal, pin in pins {
-    // The rows so far are right, and there is one for each signal so far, in order.
-    invariant every row in rows { is_right_row(pins, row) and row.signal < signal }
+    // The rows so far are right, and there is one for each fitted signal so far, in order.
+    invariant every row in rows { is_right_row(pins, unfitted, row) and row.signal < signal }
     invariant every n in 0..signal {
-      if pins[n].contact.role is :signal(_) {
+      if not unfitted.has(n) and pins[n].contact.role is :signal(_) {
         any row in rows { row.signal == n }
       }
     }
@@ -26,6 +26,7 @@ pub fn list_margins(pins: [Pin]) -> List<Margin> {
       every i in 0..j { rows[i].signal < rows[j].signal }
     }
 
+    if unfitted.has(signal) { continue }
     :signal(ground) = pin.contact.role else continue
     rows.push(Margin {
       signal,
@@ -48,11 +49,11 @@ fn margin(signal: Contact, ground: Contact) -> Int {
 
 // The rest of this file defines the terms that claims use.
 
-// There's one right row for each signal, and no other, in order.
-pub spec fn is_report(pins: [Pin], rows: [Margin]) -> Bool {
-  (every row in rows { is_right_row(pins, row) })
+// There's one right row for each fitted signal, and no other, in order.
+pub spec fn is_report(pins: [Pin], unfitted: ContactSet, rows: [Margin]) -> Bool {
+  (every row in rows { is_right_row(pins, unfitted, row) })
     and (every n, pin in pins {
-      if pin.contact.role is :signal(_) {
+      if not unfitted.has(n) and pin.contact.role is :signal(_) {
         any row in rows { row.signal == n }
       }
     })
@@ -63,9 +64,9 @@ pub spec fn is_report(pins: [Pin], rows: [Margin]) -> Bool {
     }
 }
 
-spec fn is_right_row(pins: [Pin], row: Margin) -> Bool {
-  has_signal(pins, no_contacts, row.signal, row.ground)
-    and 0 <= row.ground < pins.size
+spec fn is_right_row(pins: [Pin], unfitted: ContactSet, row: Margin) -> Bool {
+  has_signal(pins, unfitted, row.signal, row.ground)
+    and is_fitted(pins.size, unfitted, row.ground)
     and row.drawn == margin_between(pins[row.signal].contact, pins[row.ground].contact)
     and row.worst == worst_margin(pins[row.signal], pins[row.ground])
 }

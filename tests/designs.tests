@@ -1,6 +1,6 @@
 // Designs with tolerances that several test files use, and the slow way to check one, which is to
 // make every part.
-import makeorder { Contact, Pin }
+import makeorder { Contact, ContactNumber, ContactSet, Pin }
 import sim
 
 // With the signal at 800 there's no margin as drawn, and at 850 there's none in the worst part.
@@ -60,6 +60,26 @@ pub fn any_small_design() -> List<Pin> {
   }
 
   pins
+}
+
+// Chooses contacts to leave out, which may include a number that the design doesn't reach.
+pub fn any_unfitted(pins: [Pin]) -> ContactSet {
+  var unfitted = ContactSet {}
+  for number in 0..=pins.size {
+    if Sim.below(4) == 0 { unfitted = unfitted.including(ContactNumber(number)) }
+  }
+
+  unfitted
+}
+
+// Returns the first fitted signal whose ground is unfitted, and that ground.
+pub fn stranded_signal(pins: [Pin], unfitted: ContactSet) -> (Int, Int)? {
+  for signal, pin in pins {
+    :signal(ground) = pin.contact.role else continue
+    if unfitted.has(ground) and not unfitted.has(signal) { return (signal, ground) }
+  }
+
+  none
 }
 
 pub fn every_part(pins: [Pin]) -> List<List<Contact>> {

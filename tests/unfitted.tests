@@ -1,4 +1,5 @@
-import makeorder { ContactNumber, ContactSet, Pin, Refusal, Step, sweep_pins }
+import makeorder { ContactNumber, ContactSet, Pin, NotAGround, Refusal, Step, margins, sweep_pins }
+import ./designs { any_small_design, any_unfitted, stranded_signal }
 
 const housing = [
   Pin.ground(200, 600),
@@ -36,18 +37,30 @@ fn depths(pins: [Pin], unfitted: ContactSet) -> List<Int> {
   sweep_pins(pins, unfitted).insertion.map(step => step.depth)
 }
 
+fn rows(pins: [Pin], unfitted: ContactSet) -> List<(Int, Int, Int, Int)> {
+  margins(pins, unfitted).map(row => (row.signal, row.ground, row.drawn, row.worst))
+}
+
 fn sweep_refusal(pins: [Pin], unfitted: ContactSet) -> Refusal? {
   _ = sweep_pins(pins, unfitted) catch refusal { return refusal }
   none
 }
 
+fn report_refusal(pins: [Pin], unfitted: ContactSet) -> Refusal? {
+  _ = margins(pins, unfitted) catch refusal { return refusal }
+  none
+}
+
+// Returns the sweep's answer, and expects the other calls to agree with it.
 fn verdict(pins: [Pin], numbers: [ContactNumber]) -> Text {
   unfitted = ContactSet.of(numbers)
   refusal = sweep_refusal(pins, unfitted)
+  expect report_refusal(pins, unfitted)
+    == if refusal is some(:early_signal(_)) { none } else { refusal }
   if refusal is some(fault) { "{fault}" } else { "accepted" }
 }
 
-test "an unfitted contact is in no set and makes no step, and the rest keep their numbers" {
+test "an unfitted contact is in no set or row and makes no step, and the rest keep their numbers" {
   unfitted = ContactSet.of([2])
   steps: List<Text> = [
     "200: [0], []",
@@ -60,16 +73,19 @@ test "an unfitted contact is in no set and makes no step, and the rest keep thei
   expect stroke.insertion.map(describe) == steps
   expect stroke.withdrawal().map(describe) == steps.reversed()
   expect describe(stroke.at(1000)) == "1000: [0, 1, 3], [0]"
+  expect rows(housing, unfitted) == [(1, 0, 0, 0), (3, 0, 100, 100)]
 }
 
 test "an unfitted signal isn't early, and doesn't hide one that is" {
   expect verdict(tight, []) == "signal 1 touches 175 µm before ground 0 is wiped"
   expect verdict(tight, [1]) == "signal 2 touches 50 µm before ground 0 is wiped"
+  expect rows(tight, ContactSet.of([1])) == [(2, 0, 0, -50), (3, 0, 50, 0)]
 }
 
 test "a design is accepted once its early signals are unfitted" {
   unfitted = ContactSet.of([1, 2])
   expect depths(tight, unfitted) == [200, 800, 850, 1350]
+  expect rows(tight, unfitted) == [(3, 0, 50, 0)]
 }
 
 test "an unfitted ground neither starts the stroke nor ends it" {
@@ -78,6 +94,7 @@ test "an unfitted ground neither starts the stroke nor ends it" {
   expect stroke.insertion.map(describe)
     == ["200: [1], []", "800: [1, 2], [1]", "1300: [1, 2], [1, 2]"]
   expect describe(stroke.at(50)) == "50: [], []"
+  expect rows(with_spare, unfitted) == [(2, 1, 0, 0)]
 }
 
 test "an unfitted contact can't have a bad length or name a bad ground" {
@@ -86,6 +103,7 @@ test "an unfitted contact can't have a bad length or name a bad ground" {
 
   unfitted = ContactSet.of([1, 2])
   expect depths(faulty, unfitted) == [100, 120, 150]
+  expect rows(faulty, unfitted) == [(3, 0, 0, 0)]
 }
 
 test "nothing is worked out from an unfitted contact's numbers" {
@@ -114,12 +132,14 @@ test "an unfitted ground takes a bad ground's place in the order of faults" {
 test "with every contact unfitted, there's nothing to give" {
   unfitted = ContactSet.of([0, 1, 2, 3])
   expect depths(housing, unfitted).is_empty()
+  expect rows(housing, unfitted).is_empty()
 }
 
 test "a number that the design doesn't reach changes nothing" {
   unfitted = ContactSet.of([4, 127])
   expect depths(housing, unfitted) == [200, 800, 900, 1000, 1300]
   expect sweep_pins(housing, unfitted).insertion == sweep_pins(housing).insertion
+  expect margins(housing, unfitted) == margins(housing)
 }
 
 test "contacts can be unfitted in both halves of the largest design" {
@@ -128,9 +148,21 @@ test "contacts can be unfitted in both halves of the largest design" {
 
   steps = sweep_pins(ladder(128), unfitted).insertion
   expect steps.size == 250 and describe(steps[249]) == "1275: {others}, {others}"
+  expect margins(ladder(128), unfitted).size == 124
 }
 
 test "unfitted contacts count towards the limit" {
   expect verdict(ladder(129), [63, 64, 127])
     == "the design has 129 contacts, and the most allowed is 128"
+}
+
+test "a variant's report is the whole design's, without the unfitted signals' rows" (_run: u8) {
+  pins = any_small_design()
+  unfitted = any_unfitted(pins)
+  if stranded_signal(pins, unfitted) is some((signal, ground)) {
+    expect margins(pins, unfitted) fails :not_a_ground(NotAGround { signal, ground })
+    return
+  }
+
+  expect margins(pins, unfitted) == margins(pins).filter(row => not unfitted.has(row.signal))
 }
