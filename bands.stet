@@ -1,6 +1,7 @@
 // The tolerance band, which says what's mated at each depth in some part, and what is in every
 // part.
 
+import ./design { is_fitted }
 import ./fast
 import ./pins {
   Pin, are_well_formed, are_within_limits, earliest_part, earliest_touch, latest_part, latest_touch,
@@ -19,27 +20,27 @@ pub data BandStep {
 
 // What may be mated is what's mated in the earliest part, and what surely is, is what's mated in
 // the latest. So the band is the sweeps of those two, side by side.
-pub fn find_band_steps(pins: [Pin]) -> List<BandStep> {
-  require are_within_limits(pins, no_contacts)
-  proved require are_well_formed(pins, no_contacts)
-  claim is_band(pins, result)
+pub fn find_band_steps(pins: [Pin], unfitted: ContactSet) -> List<BandStep> {
+  require are_within_limits(pins, unfitted)
+  proved require are_well_formed(pins, unfitted)
+  claim is_band(pins, unfitted, result)
 
-  earliest = fast.find_steps(earliest_part(pins, no_contacts), no_contacts)
-  latest = fast.find_steps(latest_part(pins, no_contacts), no_contacts)
+  earliest = fast.find_steps(earliest_part(pins, unfitted), unfitted)
+  latest = fast.find_steps(latest_part(pins, unfitted), unfitted)
   depths = depths_of_either(earliest, latest)
   steps = depths.map(depth => combine(earliest, latest, depth))
 
   // These keep the search short, since a program under `must not panic` has to repeat it.
   proof {
-    prove every step in steps { has_right_sets(pins, step) }
-    prove every depth in depths { band_changes_at(pins, depth) }
+    prove every step in steps { has_right_sets(pins, unfitted, step) }
+    prove every depth in depths { band_changes_at(pins, unfitted, depth) }
     prove every depth in depths { band_has_step_at(steps, depth) }
-    prove every pin in pins {
-      depths.has(earliest_touch(pin)) and depths.has(earliest_wiped(pin))
+    prove every n, pin in pins {
+      unfitted.has(n) or depths.has(earliest_touch(pin)) and depths.has(earliest_wiped(pin))
     }
 
-    prove every pin in pins {
-      depths.has(latest_touch(pin)) and depths.has(latest_wiped(pin))
+    prove every n, pin in pins {
+      unfitted.has(n) or depths.has(latest_touch(pin)) and depths.has(latest_wiped(pin))
     }
   }
 
@@ -74,12 +75,16 @@ fn combine(earliest: [Step], latest: [Step], depth: Int) -> BandStep {
 // The rest of this file defines the terms that claims use.
 
 // The step's four sets have just the contacts that they should at its depth.
-pub spec fn has_right_sets(pins: [Pin], step: BandStep) -> Bool {
+pub spec fn has_right_sets(pins: [Pin], unfitted: ContactSet, step: BandStep) -> Bool {
   every n in 0..max_contacts {
-    step.may_be_touching.has(n) == (n < pins.size and earliest_touch(pins[n]) <= step.depth)
-      and step.surely_touching.has(n) == (n < pins.size and latest_touch(pins[n]) <= step.depth)
-      and step.may_be_wiped.has(n) == (n < pins.size and earliest_wiped(pins[n]) <= step.depth)
-      and step.surely_wiped.has(n) == (n < pins.size and latest_wiped(pins[n]) <= step.depth)
+    step.may_be_touching.has(n)
+        == (is_fitted(pins.size, unfitted, n) and earliest_touch(pins[n]) <= step.depth)
+      and step.surely_touching.has(n)
+        == (is_fitted(pins.size, unfitted, n) and latest_touch(pins[n]) <= step.depth)
+      and step.may_be_wiped.has(n)
+        == (is_fitted(pins.size, unfitted, n) and earliest_wiped(pins[n]) <= step.depth)
+      and step.surely_wiped.has(n)
+        == (is_fitted(pins.size, unfitted, n) and latest_wiped(pins[n]) <= step.depth)
   }
 }
 
@@ -87,13 +92,14 @@ spec fn earliest_wiped(pin: Pin) -> Int { earliest_touch(pin) + pin.contact.wipe
 
 spec fn latest_wiped(pin: Pin) -> Int { latest_touch(pin) + pin.contact.wipe }
 
-// Some contact joins one of the four sets at this depth.
-spec fn band_changes_at(pins: [Pin], depth: Int) -> Bool {
-  any pin in pins {
-    earliest_touch(pin) == depth
-      or latest_touch(pin) == depth
-      or earliest_wiped(pin) == depth
-      or latest_wiped(pin) == depth
+// Some fitted contact joins one of the four sets at this depth.
+spec fn band_changes_at(pins: [Pin], unfitted: ContactSet, depth: Int) -> Bool {
+  any n, pin in pins {
+    not unfitted.has(n)
+      and (earliest_touch(pin) == depth
+        or latest_touch(pin) == depth
+        or earliest_wiped(pin) == depth
+        or latest_wiped(pin) == depth)
   }
 }
 
@@ -108,16 +114,18 @@ pub spec fn band_goes_deeper(steps: [BandStep]) -> Bool {
 }
 
 // There's one step, with the right sets, for each depth at which something changes, and no other.
-pub spec fn is_band(pins: [Pin], steps: [BandStep]) -> Bool {
+pub spec fn is_band(pins: [Pin], unfitted: ContactSet, steps: [BandStep]) -> Bool {
   band_goes_deeper(steps)
     and (every step in steps {
-      has_right_sets(pins, step) and band_changes_at(pins, step.depth)
+      has_right_sets(pins, unfitted, step) and band_changes_at(pins, unfitted, step.depth)
     })
-    and every pin in pins {
-      band_has_step_at(steps, earliest_touch(pin))
-        and band_has_step_at(steps, latest_touch(pin))
-        and band_has_step_at(steps, earliest_wiped(pin))
-        and band_has_step_at(steps, latest_wiped(pin))
+    and every n, pin in pins {
+      if not unfitted.has(n) {
+        band_has_step_at(steps, earliest_touch(pin))
+          and band_has_step_at(steps, latest_touch(pin))
+          and band_has_step_at(steps, earliest_wiped(pin))
+          and band_has_step_at(steps, latest_wiped(pin))
+      }
     }
 }
 

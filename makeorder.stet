@@ -100,13 +100,13 @@ pub type Band { pub readonly insertion: List<BandStep> }
   claim band_goes_deeper(@insertion) and band_is_nested(@insertion)
 
 // Works out a design's band. It's refused just when, and as, `sweep_pins` is.
-pub fn band(pins: [Pin]) -> Band fails Refusal {
-  claim succeeds == are_sound(pins, no_contacts)
-  claim if fails refusal { is_first_fault(pins, no_contacts, refusal) }
-  claim if succeeds { is_band(pins, result.insertion) }
+pub fn band(pins: [Pin], unfitted: ContactSet = no_contacts) -> Band fails Refusal {
+  claim succeeds == are_sound(pins, unfitted)
+  claim if fails refusal { is_first_fault(pins, unfitted, refusal) }
+  claim if succeeds { is_band(pins, unfitted, result.insertion) }
 
-  if find_pin_refusal(pins, no_contacts) is some(refusal) { fail refusal }
-  Band { insertion: bands.find_band_steps(pins) }
+  if find_pin_refusal(pins, unfitted) is some(refusal) { fail refusal }
+  Band { insertion: bands.find_band_steps(pins, unfitted) }
 }
 
 // Returns the same steps, deepest first. They're read as a Stroke's are.

@@ -192,7 +192,7 @@ spec fn is_surely_safe(pins: [Pin], step: BandStep) -> Bool {
 }
 
 proof fn right_sets_match_every_part(pins: [Pin], step: BandStep) {
-  require are_well_formed(pins, no_contacts), has_right_sets(pins, step)
+  require are_well_formed(pins, no_contacts), has_right_sets(pins, no_contacts, step)
   claim matches_every_part(pins, step)
 
   prove is_part(pins, no_contacts, earliest_part(pins, no_contacts))
@@ -222,7 +222,10 @@ pub fn insert_band(pins: [Pin]) -> List<BandStep> {
 
 pub fn look_up_band(pins: [Pin], depth: Int) -> BandStep {
   claim succeeds == are_sound(pins, no_contacts)
-  claim if succeeds { result.depth == depth and has_right_sets(pins, result) }
+  claim if succeeds {
+    result.depth == depth and has_right_sets(pins, no_contacts, result)
+  }
+
   claim if succeeds {
     matches_every_part(pins, result) and is_surely_safe(pins, result)
   }

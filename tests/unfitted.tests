@@ -1,4 +1,7 @@
-import makeorder { ContactNumber, ContactSet, Pin, NotAGround, Refusal, Step, margins, sweep_pins }
+import makeorder {
+  BandStep, ContactNumber, ContactSet, EarlySignal, NotAGround, Pin, Refusal, Step, band, margins,
+  sweep_pins,
+}
 import ./designs { any_small_design, any_unfitted, stranded_signal }
 
 const housing = [
@@ -33,6 +36,11 @@ fn ladder(size: Int) -> List<Pin> {
 
 fn describe(step: Step) -> Text { "{step.depth}: {step.touching}, {step.wiped}" }
 
+fn describe_band(step: BandStep) -> Text {
+  touching = "{step.may_be_touching}, {step.surely_touching}"
+  "{step.depth}: {touching}, {step.may_be_wiped}, {step.surely_wiped}"
+}
+
 fn depths(pins: [Pin], unfitted: ContactSet) -> List<Int> {
   sweep_pins(pins, unfitted).insertion.map(step => step.depth)
 }
@@ -51,10 +59,16 @@ fn report_refusal(pins: [Pin], unfitted: ContactSet) -> Refusal? {
   none
 }
 
+fn band_refusal(pins: [Pin], unfitted: ContactSet) -> Refusal? {
+  _ = band(pins, unfitted) catch refusal { return refusal }
+  none
+}
+
 // Returns the sweep's answer, and expects the other calls to agree with it.
 fn verdict(pins: [Pin], numbers: [ContactNumber]) -> Text {
   unfitted = ContactSet.of(numbers)
   refusal = sweep_refusal(pins, unfitted)
+  expect band_refusal(pins, unfitted) == refusal
   expect report_refusal(pins, unfitted)
     == if refusal is some(:early_signal(_)) { none } else { refusal }
   if refusal is some(fault) { "{fault}" } else { "accepted" }
@@ -86,6 +100,19 @@ test "a design is accepted once its early signals are unfitted" {
   unfitted = ContactSet.of([1, 2])
   expect depths(tight, unfitted) == [200, 800, 850, 1350]
   expect rows(tight, unfitted) == [(3, 0, 50, 0)]
+
+  steps: List<Text> = [
+    "175: [0], [], [], []",
+    "225: [0], [0], [], []",
+    "775: [0], [0], [0], []",
+    "825: [0, 3], [0], [0], [0]",
+    "875: [0, 3], [0, 3], [0], [0]",
+    "1325: [0, 3], [0, 3], [0, 3], [0]",
+    "1375: [0, 3], [0, 3], [0, 3], [0, 3]",
+  ]
+
+  expect band(tight, unfitted).insertion.map(describe_band) == steps
+  expect band(tight, unfitted).withdrawal().map(describe_band) == steps.reversed()
 }
 
 test "an unfitted ground neither starts the stroke nor ends it" {
@@ -95,6 +122,11 @@ test "an unfitted ground neither starts the stroke nor ends it" {
     == ["200: [1], []", "800: [1, 2], [1]", "1300: [1, 2], [1, 2]"]
   expect describe(stroke.at(50)) == "50: [], []"
   expect rows(with_spare, unfitted) == [(2, 1, 0, 0)]
+
+  found = band(with_spare, unfitted)
+  expect found.insertion.map(step => step.depth) == [200, 800, 1300]
+  expect describe_band(found.insertion[2]) == "1300: [1, 2], [1, 2], [1, 2], [1, 2]"
+  expect describe_band(found.at(50)) == "50: [], [], [], []"
 }
 
 test "an unfitted contact can't have a bad length or name a bad ground" {
@@ -104,6 +136,7 @@ test "an unfitted contact can't have a bad length or name a bad ground" {
   unfitted = ContactSet.of([1, 2])
   expect depths(faulty, unfitted) == [100, 120, 150]
   expect rows(faulty, unfitted) == [(3, 0, 0, 0)]
+  expect band(faulty, unfitted).insertion.map(step => step.depth) == [100, 120, 150]
 }
 
 test "nothing is worked out from an unfitted contact's numbers" {
@@ -133,6 +166,7 @@ test "with every contact unfitted, there's nothing to give" {
   unfitted = ContactSet.of([0, 1, 2, 3])
   expect depths(housing, unfitted).is_empty()
   expect rows(housing, unfitted).is_empty()
+  expect band(housing, unfitted).insertion.is_empty()
 }
 
 test "a number that the design doesn't reach changes nothing" {
@@ -140,6 +174,7 @@ test "a number that the design doesn't reach changes nothing" {
   expect depths(housing, unfitted) == [200, 800, 900, 1000, 1300]
   expect sweep_pins(housing, unfitted).insertion == sweep_pins(housing).insertion
   expect margins(housing, unfitted) == margins(housing)
+  expect band(housing, unfitted).insertion == band(housing).insertion
 }
 
 test "contacts can be unfitted in both halves of the largest design" {
@@ -149,6 +184,10 @@ test "contacts can be unfitted in both halves of the largest design" {
   steps = sweep_pins(ladder(128), unfitted).insertion
   expect steps.size == 250 and describe(steps[249]) == "1275: {others}, {others}"
   expect margins(ladder(128), unfitted).size == 124
+
+  band_steps = band(ladder(128), unfitted).insertion
+  expect band_steps.size == 250
+  expect describe_band(band_steps[249]) == "1275: {others}, {others}, {others}, {others}"
 }
 
 test "unfitted contacts count towards the limit" {
@@ -165,4 +204,48 @@ test "a variant's report is the whole design's, without the unfitted signals' ro
   }
 
   expect margins(pins, unfitted) == margins(pins).filter(row => not unfitted.has(row.signal))
+}
+
+// Gives the contacts of a set the numbers that they have in the pinout.
+fn renumber(set: ContactSet, pinout: [ContactNumber]) -> ContactSet {
+  ContactSet.of(set.numbers().map(n => pinout[n]))
+}
+
+// The model is what a designer did before: delete the pins, and keep track of the numbers by hand.
+test "a variant is the design with its unfitted pins deleted, but for the numbers" (_run: u8) {
+  pins = any_small_design()
+  unfitted = any_unfitted(pins)
+  if stranded_signal(pins, unfitted) is some((signal, ground)) {
+    expect sweep_pins(pins, unfitted) fails :not_a_ground(NotAGround { signal, ground })
+    expect band(pins, unfitted) fails :not_a_ground(NotAGround { signal, ground })
+    return
+  }
+
+  pinout = List.filled_by(pins.size, n => ContactNumber(n)).filter(n => not unfitted.has(n))
+  var retyped = pinout.map(n => pins[n])
+  for edit pin in retyped {
+    :signal(ground) = pin.contact.role else continue
+    pin.contact.role = :signal(pinout.count(n => n < ground))
+  }
+
+  if sweep_refusal(retyped, ContactSet {}) is some(:early_signal(fault)) {
+    early = EarlySignal { ..fault, signal: pinout[fault.signal], ground: pinout[fault.ground] }
+    expect sweep_pins(pins, unfitted) fails :early_signal(found) and found == early
+    expect band(pins, unfitted) fails :early_signal(found) and found == early
+    return
+  }
+
+  expect sweep_pins(pins, unfitted).insertion == sweep_pins(retyped).insertion.map(step => Step {
+    depth: step.depth,
+    touching: renumber(step.touching, pinout),
+    wiped: renumber(step.wiped, pinout),
+  })
+
+  expect band(pins, unfitted).insertion == band(retyped).insertion.map(step => BandStep {
+    depth: step.depth,
+    may_be_touching: renumber(step.may_be_touching, pinout),
+    surely_touching: renumber(step.surely_touching, pinout),
+    may_be_wiped: renumber(step.may_be_wiped, pinout),
+    surely_wiped: renumber(step.surely_wiped, pinout),
+  })
 }
