@@ -3,9 +3,7 @@
 
 import ./design { is_fitted }
 import ./fast
-import ./pins {
-  Pin, are_well_formed, are_within_limits, earliest_part, earliest_touch, latest_part, latest_touch,
-}
+import ./pins { Pin, are_well_formed, earliest_part, earliest_touch, latest_part, latest_touch }
 import ./sets { ContactSet, max_contacts, no_contacts }
 import ./steps { Step, contains, has_step_at, is_right, is_sweep, sets_at }
 
@@ -21,7 +19,8 @@ pub data BandStep {
 // What may be mated is what's mated in the earliest part, and what surely is, is what's mated in
 // the latest. So the band is the sweeps of those two, side by side.
 pub fn find_band_steps(pins: [Pin], unfitted: ContactSet) -> List<BandStep> {
-  require are_within_limits(pins, unfitted)
+  require pins.size <= max_contacts
+  require every n, pin in pins { unfitted.has(n) or pin.has_valid_lengths() }
   proved require are_well_formed(pins, unfitted)
   claim is_band(pins, unfitted, result)
 

@@ -61,12 +61,17 @@ Refusal is Shown {
   }
 }
 
-// Returns why the design can't be used, or none if it's sound.
-pub fn find_refusal(contacts: [Contact], unfitted: ContactSet = no_contacts) -> Refusal? {
+// Returns why the design can't be used, or none if it's sound. It's inline so that the compiler
+// knows what was checked, and callers don't check it again for a `require`.
+pub inline fn find_refusal(contacts: [Contact], unfitted: ContactSet = no_contacts) -> Refusal? {
   claim (result is none) == is_sound(contacts, unfitted)
   claim if result is some(refusal) { is_true_of(contacts, unfitted, refusal) }
   claim if result is some(refusal) { comes_first(contacts, unfitted, refusal) }
-  claim if result is none { is_within_limits(contacts, unfitted) }
+  claim if result is none { contacts.size <= max_contacts }
+  claim if result is none {
+    every n, contact in contacts { unfitted.has(n) or contact.has_valid_lengths() }
+  }
+
   claim if result is none or result is some(:early_signal(_)) {
     every n, contact in contacts {
       unfitted.has(n) or contact.has_fitted_ground(contacts.size, unfitted)
@@ -84,8 +89,8 @@ pub fn find_refusal(contacts: [Contact], unfitted: ContactSet = no_contacts) -> 
   }
 
   for signal, contact in contacts {
-    if unfitted.has(signal) { continue }
-    if contact.role is :signal(ground) and not is_ground(contacts, unfitted, ground) {
+    :signal(ground) = contact.role else continue
+    if not is_ground(contacts, unfitted, ground) and not unfitted.has(signal) {
       return :not_a_ground(NotAGround { signal, ground })
     }
   }
@@ -102,13 +107,8 @@ pub fn find_refusal(contacts: [Contact], unfitted: ContactSet = no_contacts) -> 
   none
 }
 
-// Each contact has a bit in a set, and if it's fitted, a wiped depth that fits an Int. Unlike
-// is_well_formed, this can go in a plain `require`, and so remove guards.
-pub fn is_within_limits(contacts: [Contact], unfitted: ContactSet) -> Bool {
-  contacts.size <= max_contacts
-    and every n, contact in contacts { unfitted.has(n) or contact.has_valid_lengths() }
-}
-
+// A `require` about a whole design has to spell out its `every`. The compiler can't see one that's
+// inside a function, and would go through the design again on each call.
 internal fn Contact.has_valid_lengths(self) -> Bool {
   @touch_depth >= 0 and 0 <= @wipe <= Int.max_value() - @touch_depth
 }

@@ -1,7 +1,7 @@
 // The sweep that jumps from one change to the next, so its time doesn't depend on the stroke's
 // length.
 
-import ./design { Contact, is_fitted, is_well_formed, is_within_limits }
+import ./design { Contact, is_fitted, is_well_formed }
 import ./plain
 import ./sets { ContactSet, max_contacts, no_contacts }
 import ./steps { Step, changes_at, goes_deeper, has_step_at, is_right, is_sweep, only_one_is_right }
@@ -15,7 +15,8 @@ const hash_bits = 6
 type Recent = [u8; 1 << hash_bits]
 
 pub fn find_steps(contacts: [Contact], unfitted: ContactSet) -> List<Step> {
-  require is_within_limits(contacts, unfitted)
+  require contacts.size <= max_contacts
+  require every n, contact in contacts { unfitted.has(n) or contact.has_valid_lengths() }
   proved require is_well_formed(contacts, unfitted)
   claim is_sweep(contacts, unfitted, result)
   claim same as plain.find_steps
@@ -79,7 +80,8 @@ pub fn find_steps(contacts: [Contact], unfitted: ContactSet) -> List<Step> {
 }
 
 fn sorted_changes(contacts: [Contact], unfitted: ContactSet) -> List<Change> {
-  require is_within_limits(contacts, unfitted)
+  require contacts.size <= max_contacts
+  require every n, contact in contacts { unfitted.has(n) or contact.has_valid_lengths() }
   proved require is_well_formed(contacts, unfitted)
   claim are_changes_of(contacts, unfitted, contacts.size, result) and is_in_order(result)
 
@@ -91,7 +93,8 @@ fn sorted_changes(contacts: [Contact], unfitted: ContactSet) -> List<Change> {
 // Most connectors have only a few lengths of pin, so contacts that share a depth are put in one
 // change, which leaves little to sort. A depth can still come up twice, if its hash collides.
 fn list_changes(contacts: [Contact], unfitted: ContactSet) -> List<Change> {
-  require is_within_limits(contacts, unfitted)
+  require contacts.size <= max_contacts
+  require every n, contact in contacts { unfitted.has(n) or contact.has_valid_lengths() }
   proved require is_well_formed(contacts, unfitted)
   claim are_changes_of(contacts, unfitted, contacts.size, result)
 

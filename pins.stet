@@ -3,8 +3,7 @@
 // An unfitted pin's lengths aren't checked, so it stays in a part as it's drawn, to keep its place.
 
 import ./design {
-  BadLength, Contact, Refusal, TooManyContacts, is_fitted, is_sound, is_well_formed,
-  is_within_limits, rank,
+  BadLength, Contact, Refusal, TooManyContacts, is_fitted, is_sound, is_well_formed, rank,
 }
 import ./sets { ContactSet, max_contacts }
 
@@ -26,13 +25,22 @@ pub fn Pin.signal(touch_depth: Int, wipe: Int, ground: Int, early: Int = 0, late
   Pin { contact: Contact.signal(touch_depth, wipe, ground), early, late }
 }
 
-// Returns why the design can't be used, or none if every part is sound.
-pub fn find_pin_refusal(pins: [Pin], unfitted: ContactSet) -> Refusal? {
+// Returns why the design can't be used, or none if every part is sound. It's inline for the
+// same reason as design.find_refusal.
+pub inline fn find_pin_refusal(pins: [Pin], unfitted: ContactSet) -> Refusal? {
   claim (result is none) == are_sound(pins, unfitted)
   claim if result is some(refusal) { is_first_fault(pins, unfitted, refusal) }
   claim (result is none or result is some(:early_signal(_))) == are_well_formed(pins, unfitted)
-  claim if result is none or result is some(:early_signal(_)) { are_within_limits(pins, unfitted) }
-  claim if result is none or result is some(:early_signal(_)) { are_grounds_fitted(pins, unfitted) }
+  claim if result is none or result is some(:early_signal(_)) { pins.size <= max_contacts }
+  claim if result is none or result is some(:early_signal(_)) {
+    every n, pin in pins { unfitted.has(n) or pin.has_valid_lengths() }
+  }
+
+  claim if result is none or result is some(:early_signal(_)) {
+    every n, pin in pins {
+      unfitted.has(n) or pin.contact.has_fitted_ground(pins.size, unfitted)
+    }
+  }
 
   if pins.size > max_contacts {
     return :too_many_contacts(TooManyContacts { count: pins.size })
@@ -48,24 +56,27 @@ pub fn find_pin_refusal(pins: [Pin], unfitted: ContactSet) -> Refusal? {
 }
 
 pub fn drawn_part(pins: [Pin], unfitted: ContactSet) -> List<Contact> {
-  require are_within_limits(pins, unfitted)
-  claim is_within_limits(result, unfitted)
+  require every n, pin in pins { unfitted.has(n) or pin.has_valid_lengths() }
+  claim result.size == pins.size
+  claim every n, contact in result { unfitted.has(n) or contact.has_valid_lengths() }
   claim is_part(pins, unfitted, result)
 
   pins.map(pin => pin.contact)
 }
 
 pub fn earliest_part(pins: [Pin], unfitted: ContactSet) -> List<Contact> {
-  require are_within_limits(pins, unfitted)
-  claim is_within_limits(result, unfitted)
+  require every n, pin in pins { unfitted.has(n) or pin.has_valid_lengths() }
+  claim result.size == pins.size
+  claim every n, contact in result { unfitted.has(n) or contact.has_valid_lengths() }
   claim is_part(pins, unfitted, result)
 
   List.filled_by(pins.size, n => if unfitted.has(n) { pins[n].contact } else { pins[n].earliest() })
 }
 
 pub fn latest_part(pins: [Pin], unfitted: ContactSet) -> List<Contact> {
-  require are_within_limits(pins, unfitted)
-  claim is_within_limits(result, unfitted)
+  require every n, pin in pins { unfitted.has(n) or pin.has_valid_lengths() }
+  claim result.size == pins.size
+  claim every n, contact in result { unfitted.has(n) or contact.has_valid_lengths() }
   claim is_part(pins, unfitted, result)
 
   List.filled_by(pins.size, n => if unfitted.has(n) { pins[n].contact } else { pins[n].latest() })
@@ -74,8 +85,9 @@ pub fn latest_part(pins: [Pin], unfitted: ContactSet) -> List<Contact> {
 // Every ground is as late as it can be, and every signal as early. No contact is both, so this one
 // part has the worst margin of every signal.
 pub fn worst_part(pins: [Pin], unfitted: ContactSet) -> List<Contact> {
-  require are_within_limits(pins, unfitted)
-  claim is_within_limits(result, unfitted)
+  require every n, pin in pins { unfitted.has(n) or pin.has_valid_lengths() }
+  claim result.size == pins.size
+  claim every n, contact in result { unfitted.has(n) or contact.has_valid_lengths() }
   claim is_part(pins, unfitted, result)
 
   List.filled_by(pins.size, n => {
@@ -97,18 +109,7 @@ internal fn Pin.latest(self) -> Contact {
   Contact { ..@contact, touch_depth: @contact.touch_depth + @late }
 }
 
-// Unlike are_well_formed, this and the next can go in a plain `require`, and so remove guards.
-pub fn are_within_limits(pins: [Pin], unfitted: ContactSet) -> Bool {
-  pins.size <= max_contacts and every n, pin in pins { unfitted.has(n) or pin.has_valid_lengths() }
-}
-
-pub fn are_grounds_fitted(pins: [Pin], unfitted: ContactSet) -> Bool {
-  every n, pin in pins {
-    unfitted.has(n) or pin.contact.has_fitted_ground(pins.size, unfitted)
-  }
-}
-
-fn Pin.has_valid_lengths(self) -> Bool {
+internal fn Pin.has_valid_lengths(self) -> Bool {
   @contact.has_valid_lengths()
     and 0 <= @early <= @contact.touch_depth
     and 0 <= @late <= Int.max_value() - @contact.wiped_depth()

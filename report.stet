@@ -1,7 +1,7 @@
 // The margin report, which says how close each signal comes to being early.
 
 import ./design { Contact, is_fitted }
-import ./pins { Pin, are_grounds_fitted, are_within_limits, has_signal, worst_margin }
+import ./pins { Pin, has_signal, worst_margin }
 import ./sets { ContactSet }
 
 // How far past the depth where its ground finishes wiping a signal touches: as it's drawn, and in
@@ -9,7 +9,11 @@ import ./sets { ContactSet }
 pub data Margin { signal: Int, ground: Int, drawn: Int, worst: Int }
 
 pub fn list_margins(pins: [Pin], unfitted: ContactSet) -> List<Margin> {
-  require are_within_limits(pins, unfitted), are_grounds_fitted(pins, unfitted)
+  require every n, pin in pins { unfitted.has(n) or pin.has_valid_lengths() }
+  require every n, pin in pins {
+    unfitted.has(n) or pin.contact.has_fitted_ground(pins.size, unfitted)
+  }
+
   claim is_report(pins, unfitted, result)
 
   var rows = List<Margin>()

@@ -27,7 +27,11 @@ pub fn ContactSet.of(numbers: [ContactNumber]) -> ContactSet {
 pub fn ContactSet.has(self, number: Int) -> Bool {
   claim result == (has_bit(@bits.low, number) or has_bit(@bits.high, number - 64))
 
-  0 <= number < max_contacts and (@bits.shr(number).low & 1) == 1
+  // This is only for speed. Most designs have nothing unfitted, and ask about every contact.
+  if self == no_contacts { return false }
+
+  word = if number < 64 { @bits.low } else { @bits.high }
+  0 <= number < max_contacts and ((word >> (number & 63)) & 1) == 1
 }
 
 pub fn ContactSet.including(self, number: ContactNumber) -> ContactSet {
