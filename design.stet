@@ -67,6 +67,7 @@ pub inline fn find_refusal(contacts: [Contact], unfitted: ContactSet = no_contac
   claim (result is none) == is_sound(contacts, unfitted)
   claim if result is some(refusal) { is_true_of(contacts, unfitted, refusal) }
   claim if result is some(refusal) { comes_first(contacts, unfitted, refusal) }
+  claim (result is none or result is some(:early_signal(_))) == is_well_formed(contacts, unfitted)
   claim if result is none { contacts.size <= max_contacts }
   claim if result is none {
     every n, contact in contacts { unfitted.has(n) or contact.has_valid_lengths() }

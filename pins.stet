@@ -52,7 +52,9 @@ pub inline fn find_pin_refusal(pins: [Pin], unfitted: ContactSet) -> Refusal? {
     }
   }
 
-  design.find_refusal(worst_part(pins, unfitted), unfitted)
+  part = worst_part(pins, unfitted)
+  prove is_well_formed(part, unfitted) == are_well_formed(pins, unfitted)
+  design.find_refusal(part, unfitted)
 }
 
 pub fn drawn_part(pins: [Pin], unfitted: ContactSet) -> List<Contact> {

@@ -108,43 +108,57 @@ pub fn is_exposed_as_reported(contacts: [Contact], depth: Int) -> Bool {
 
 // A design with tolerances is accepted exactly when it has no other fault, and no part has an early
 // signal.
-pub fn check_tolerances(pins: [Pin]) {
+pub fn check_tolerances(pins: [Pin], unfitted: ContactSet) {
   claim succeeds
-    == (are_well_formed(pins, no_contacts) and every part: List<Contact> {
-      if is_part(pins, no_contacts, part) { is_sound(part, no_contacts) }
+    == (are_well_formed(pins, unfitted) and every part: List<Contact> {
+      if is_part(pins, unfitted, part) { is_sound(part, unfitted) }
     })
 
   // A shortfall is the largest that any part has.
   claim if fails refusal and refusal is :early_signal(fault) {
-    is_smallest_margin(pins, fault.signal, fault.ground, -fault.shortfall)
+    is_smallest_margin(pins, unfitted, fault.signal, fault.ground, -fault.shortfall)
   }
 
-  proof if are_well_formed(pins, no_contacts) {
-    prove is_part(pins, no_contacts, worst_part(pins, no_contacts))
+  proof if are_well_formed(pins, unfitted) {
+    prove is_part(pins, unfitted, worst_part(pins, unfitted))
   }
 
-  _ = sweep_pins(pins)
+  _ = sweep_pins(pins, unfitted)
 }
 
 // Some part really has this margin between the two contacts, and no part has a smaller one.
-spec fn is_smallest_margin(pins: [Pin], signal: Int, ground: Int, margin: Int) -> Bool {
+spec fn is_smallest_margin(
+  pins: [Pin],
+  unfitted: ContactSet,
+  signal: Int,
+  ground: Int,
+  margin: Int,
+) -> Bool {
   0 <= signal < pins.size
     and 0 <= ground < pins.size
     and (any part: List<Contact> {
-      is_part(pins, no_contacts, part) and margin_between(part[signal], part[ground]) == margin
+      is_part(pins, unfitted, part) and margin_between(part[signal], part[ground]) == margin
     })
     and every part: List<Contact> {
-      if is_part(pins, no_contacts, part) { margin_between(part[signal], part[ground]) >= margin }
+      if is_part(pins, unfitted, part) { margin_between(part[signal], part[ground]) >= margin }
     }
 }
 
-pub fn report_margins(pins: [Pin]) -> List<Margin> {
-  claim succeeds == are_well_formed(pins, no_contacts)
+pub fn report_margins(pins: [Pin], unfitted: ContactSet) -> List<Margin> {
+  claim succeeds == are_well_formed(pins, unfitted)
   claim if succeeds {
-    every row in result { is_smallest_margin(pins, row.signal, row.ground, row.worst) }
+    every row in result {
+      is_smallest_margin(pins, unfitted, row.signal, row.ground, row.worst)
+    }
   }
 
-  margins(pins)
+  claim if succeeds {
+    every row in result {
+      not unfitted.has(row.signal) and not unfitted.has(row.ground)
+    }
+  }
+
+  margins(pins, unfitted)
 }
 
 // Tolerances don't change an accepted design's stroke, so all that's proved of `sweep` holds of it.
@@ -155,29 +169,80 @@ pub fn is_stroke_as_drawn(pins: [Pin]) -> Bool {
   sweep_pins(pins).insertion == sweep(pins.map(pin => pin.contact)).insertion
 }
 
-pub fn is_band_refused_as_sweep_is(pins: [Pin]) -> Bool {
+// Each fitted contact is in the sets just where its own drawing says, under its own number, and an
+// unfitted one never is.
+spec fn follows_drawing(pins: [Pin], unfitted: ContactSet, step: Step) -> Bool {
+  every n: Int {
+    if unfitted.has(n) or n < 0 or n >= pins.size {
+      not step.touching.has(n) and not step.wiped.has(n)
+    } else {
+      step.touching.has(n) == (step.depth >= pins[n].contact.touch_depth)
+        and step.wiped.has(n) == (step.depth >= pins[n].contact.touch_depth + pins[n].contact.wipe)
+    }
+  }
+}
+
+pub fn insert_variant(pins: [Pin], unfitted: ContactSet) -> List<Step> {
+  claim succeeds == are_sound(pins, unfitted)
+  claim if succeeds {
+    every step in result { follows_drawing(pins, unfitted, step) }
+  }
+
+  // Leaving a contact out never leaves a signal without its ground.
+  claim if succeeds {
+    every step in result { is_safe(pins.map(pin => pin.contact), step) }
+  }
+
+  sweep_pins(pins, unfitted).insertion
+}
+
+pub fn look_up_variant(pins: [Pin], unfitted: ContactSet, depth: Int) -> Step {
+  claim succeeds == are_sound(pins, unfitted)
+  claim if succeeds {
+    result.depth == depth and follows_drawing(pins, unfitted, result)
+  }
+
+  claim if succeeds { is_safe(pins.map(pin => pin.contact), result) }
+
+  sweep_pins(pins, unfitted).at(depth)
+}
+
+// The stroke has a step at a depth exactly when one of its sets was different 1 µm shallower.
+pub fn variant_has_steps_just_at_changes(pins: [Pin], unfitted: ContactSet, depth: Int) -> Bool {
+  require depth > Int.min_value()
+  claim succeeds == are_sound(pins, unfitted)
+  claim if succeeds { result }
+
+  stroke = sweep_pins(pins, unfitted)
+  before = stroke.at(depth - 1)
+  here = stroke.at(depth)
+
+  stroke.insertion.any(step => step.depth == depth) == (here != Step { ..before, depth })
+}
+
+pub fn is_band_refused_as_sweep_is(pins: [Pin], unfitted: ContactSet) -> Bool {
   claim result
 
   var by_sweep: Refusal? = none, by_band: Refusal? = none
-  _ = sweep_pins(pins) catch refusal { by_sweep = refusal }
-  _ = band(pins) catch refusal { by_band = refusal }
+  _ = sweep_pins(pins, unfitted) catch refusal { by_sweep = refusal }
+  _ = band(pins, unfitted) catch refusal { by_band = refusal }
   by_band == by_sweep
 }
 
 // The four sets are just what checking every part would give.
-spec fn matches_every_part(pins: [Pin], step: BandStep) -> Bool {
+spec fn matches_every_part(pins: [Pin], unfitted: ContactSet, step: BandStep) -> Bool {
   every n: Int {
     step.may_be_touching.has(n) == (any part: List<Contact> {
-      is_part(pins, no_contacts, part) and is_touching(part, no_contacts, n, step.depth)
+      is_part(pins, unfitted, part) and is_touching(part, unfitted, n, step.depth)
     })
       and step.surely_touching.has(n) == (every part: List<Contact> {
-        if is_part(pins, no_contacts, part) { is_touching(part, no_contacts, n, step.depth) }
+        if is_part(pins, unfitted, part) { is_touching(part, unfitted, n, step.depth) }
       })
       and step.may_be_wiped.has(n) == (any part: List<Contact> {
-        is_part(pins, no_contacts, part) and is_wiped(part, no_contacts, n, step.depth)
+        is_part(pins, unfitted, part) and is_wiped(part, unfitted, n, step.depth)
       })
       and step.surely_wiped.has(n) == (every part: List<Contact> {
-        if is_part(pins, no_contacts, part) { is_wiped(part, no_contacts, n, step.depth) }
+        if is_part(pins, unfitted, part) { is_wiped(part, unfitted, n, step.depth) }
       })
   }
 }
@@ -191,67 +256,92 @@ spec fn is_surely_safe(pins: [Pin], step: BandStep) -> Bool {
   }
 }
 
-proof fn right_sets_match_every_part(pins: [Pin], step: BandStep) {
-  require are_well_formed(pins, no_contacts), has_right_sets(pins, no_contacts, step)
-  claim matches_every_part(pins, step)
-
-  prove is_part(pins, no_contacts, earliest_part(pins, no_contacts))
-    and is_part(pins, no_contacts, latest_part(pins, no_contacts))
+// No unfitted contact is in any of the four sets.
+spec fn leaves_out(unfitted: ContactSet, step: BandStep) -> Bool {
+  every n: Int {
+    if unfitted.has(n) {
+      not step.may_be_touching.has(n)
+        and not step.surely_touching.has(n)
+        and not step.may_be_wiped.has(n)
+        and not step.surely_wiped.has(n)
+    }
+  }
 }
 
-pub fn insert_band(pins: [Pin]) -> List<BandStep> {
-  claim succeeds == are_sound(pins, no_contacts)
+proof fn right_sets_match_every_part(pins: [Pin], unfitted: ContactSet, step: BandStep) {
+  require are_well_formed(pins, unfitted), has_right_sets(pins, unfitted, step)
+  claim matches_every_part(pins, unfitted, step)
+
+  prove is_part(pins, unfitted, earliest_part(pins, unfitted))
+    and is_part(pins, unfitted, latest_part(pins, unfitted))
+}
+
+pub fn insert_band(pins: [Pin], unfitted: ContactSet) -> List<BandStep> {
+  claim succeeds == are_sound(pins, unfitted)
   claim if succeeds {
     every step in result {
-      matches_every_part(pins, step) and is_surely_safe(pins, step)
+      matches_every_part(pins, unfitted, step) and is_surely_safe(pins, step)
     }
   }
 
-  // Its last step is deep enough for every part.
-  claim if succeeds and pins.size > 0 {
-    result.last() is some(deepest) and every n in 0..pins.size { deepest.surely_wiped.has(n) }
+  claim if succeeds {
+    every step in result { leaves_out(unfitted, step) }
   }
 
-  steps = band(pins).insertion
-  prove every step in steps { matches_every_part(pins, step) } by {
-    right_sets_match_every_part(pins, step)
+  // Its last step is deep enough for every part.
+  claim every n in 0..pins.size {
+    if succeeds and not unfitted.has(n) {
+      result.last() is some(deepest) and deepest.surely_wiped.has(n)
+    }
+  }
+
+  steps = band(pins, unfitted).insertion
+  prove every step in steps { matches_every_part(pins, unfitted, step) } by {
+    right_sets_match_every_part(pins, unfitted, step)
   }
 
   steps
 }
 
-pub fn look_up_band(pins: [Pin], depth: Int) -> BandStep {
-  claim succeeds == are_sound(pins, no_contacts)
+pub fn look_up_band(pins: [Pin], unfitted: ContactSet, depth: Int) -> BandStep {
+  claim succeeds == are_sound(pins, unfitted)
   claim if succeeds {
-    result.depth == depth and has_right_sets(pins, no_contacts, result)
+    result.depth == depth and has_right_sets(pins, unfitted, result)
   }
 
   claim if succeeds {
-    matches_every_part(pins, result) and is_surely_safe(pins, result)
+    matches_every_part(pins, unfitted, result) and is_surely_safe(pins, result)
   }
 
-  step = band(pins).at(depth)
-  proof right_sets_match_every_part(pins, step)
+  claim if succeeds { leaves_out(unfitted, result) }
+
+  step = band(pins, unfitted).at(depth)
+  proof right_sets_match_every_part(pins, unfitted, step)
   step
 }
 
-pub fn push_band_deeper(pins: [Pin], from: Int, to: Int) -> (BandStep, BandStep) {
+pub fn push_band_deeper(
+  pins: [Pin],
+  unfitted: ContactSet,
+  from: Int,
+  to: Int,
+) -> (BandStep, BandStep) {
   require from <= to
-  claim succeeds == are_sound(pins, no_contacts)
+  claim succeeds == are_sound(pins, unfitted)
   claim if succeeds { band_loses_nothing(result.0, result.1) }
 
-  (look_up_band(pins, from), look_up_band(pins, to))
+  (look_up_band(pins, unfitted, from), look_up_band(pins, unfitted, to))
 }
 
 // The band has a step at a depth exactly when one of its sets was different 1 µm shallower.
-pub fn has_steps_just_at_changes(pins: [Pin], depth: Int) -> Bool {
+pub fn has_steps_just_at_changes(pins: [Pin], unfitted: ContactSet, depth: Int) -> Bool {
   require depth > Int.min_value()
-  claim succeeds == are_sound(pins, no_contacts)
+  claim succeeds == are_sound(pins, unfitted)
   claim if succeeds { result }
 
-  steps = band(pins).insertion
-  before = look_up_band(pins, depth - 1)
-  here = look_up_band(pins, depth)
+  steps = band(pins, unfitted).insertion
+  before = look_up_band(pins, unfitted, depth - 1)
+  here = look_up_band(pins, unfitted, depth)
 
   steps.any(step => step.depth == depth) == (here != BandStep { ..before, depth })
 }

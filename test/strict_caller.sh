@@ -17,7 +17,7 @@ cat > src/main.stet <<'END'
 must not panic
 must terminate
 
-import connectors/makeorder { Contact, ContactNumber, Pin }
+import connectors/makeorder { Contact, ContactNumber, ContactSet, Pin }
 
 // Makes every public call, on a design and numbers about which nothing is known.
 fn use_everything(contacts: [Contact], depth: Int, number: Int) -> Text {
@@ -35,10 +35,19 @@ fn use_tolerances(pins: [Pin], depth: Int) -> Text {
   "{report} {stroke.insertion} {band.insertion} {band.withdrawal()} {band.at(depth)}"
 }
 
+fn use_variant(pins: [Pin], numbers: [Int], depth: Int) -> Text {
+  unfitted = ContactSet.of(numbers.filter_map(number => ContactNumber.of(number)))
+  report = makeorder.margins(pins, unfitted) catch refusal { return "{refusal}" }
+  stroke = makeorder.sweep_pins(pins, unfitted) catch refusal { return "{refusal} {report}" }
+  band = makeorder.band(pins, unfitted) catch refusal { return "{refusal}" }
+  "{report} {stroke.withdrawal()} {stroke.at(depth)} {band.withdrawal()} {band.at(depth)}"
+}
+
 fn main() {
   [a, b, c] = Env.args().filter_map(arg => arg.to_int()) else return
   Console.print(use_everything([Contact.ground(a, b), Contact.signal(a, b, c)], a, b))
   Console.print(use_tolerances([Pin.ground(a, b, c, a), Pin.signal(a, b, c, b, c)], a))
+  Console.print(use_variant([Pin.ground(a, b, c, a), Pin.signal(a, b, c, b, c)], [b, c], a))
 }
 END
 
