@@ -1,9 +1,12 @@
 // Times the sweep, the margin report and the band on designs of 128 contacts.
-import makeorder { Contact, Pin }
+import makeorder { Contact, ContactSet, Pin }
 import random
 import extra/timing
 
 const ground_count = 16
+
+// These are all signals, so leaving them out keeps a design sound.
+const unfitted = ContactSet.of([20, 63, 64, 127])
 
 // Grounds and signals each come in the given number of lengths, spread over `span` micrometres.
 fn make_design(seed: Int, lengths: Int, span: Int) -> List<Contact> {
@@ -44,6 +47,13 @@ fn time_designs(title: Str, lengths: Int, span: Int) {
 
     bench.time("margins", pins, design => makeorder.margins(design) catch _ { panic("it's sound") })
     bench.time("band", pins, design => makeorder.band(design) catch _ { panic("it's sound") })
+    bench.time("variant's sweep", pins, design => makeorder.sweep_pins(design, unfitted) catch _ {
+      panic("it's sound")
+    })
+
+    bench.time("variant's band", pins, design => makeorder.band(design, unfitted) catch _ {
+      panic("it's sound")
+    })
   })
 
   Console.print("{title}\n{report.text()}")
