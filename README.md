@@ -1,6 +1,6 @@
 # makeorder
 
-A Stet package for designers of hot-plug connectors. Give it up to 128 contacts, and it returns each depth at which the set of touching or fully wiped contacts changes, with both sets. It refuses a design in which a signal touches before its ground has finished wiping, and can check that across manufacturing tolerances. All lengths are whole micrometres.
+A Stet package for designers of hot-plug connectors. Give it up to 128 contacts, and it returns each depth at which the set of touching or fully wiped contacts changes, with both sets. It refuses a design in which a signal touches before its ground has finished wiping, and can check that across manufacturing tolerances, and for variants that leave some pins out. All lengths are whole micrometres.
 
 Add it to your project with `stet add PATH/TO/THIS/FOLDER connectors/makeorder`, and then:
 
@@ -35,6 +35,7 @@ On withdrawal, a contact lets go just short of the *last* step that has it. Abov
 | `stroke.insertion` | A `Step { depth, touching, wiped }` for each change, shallowest first |
 | `stroke.withdrawal()` | The same steps, deepest first |
 | `stroke.at(depth)` | The `Step` for any depth |
+| `ContactSet.of(numbers)` | The set of those contacts. Each is a `ContactNumber`, from 0 to 127 |
 | `set.has(n)`, `set.numbers()` | The contacts in a `ContactSet` |
 | `set.including(n)`, `set.union(other)`, `set.difference(other)` | Another set, such as the contacts that a step added |
 | `set.bits` | The set as a `U128`, in which contact n is bit n |
@@ -42,7 +43,7 @@ On withdrawal, a contact lets go just short of the *last* step that has it. Abov
 | Refusal | Its fields | Why |
 |-|-|-|
 | `:early_signal` | `signal`, `ground`, `shortfall` | The signal touches `shortfall` µm before its ground is wiped |
-| `:not_a_ground` | `signal`, `ground` | The signal depends on a signal, or on a contact that isn't there |
+| `:not_a_ground` | `signal`, `ground` | The signal depends on a signal, or on a contact that's unfitted or isn't there |
 | `:bad_length` | `contact` | A depth, a wipe or a tolerance is negative, the earliest touch is below 0, or the latest touch plus the wipe overflows an Int |
 | `:too_many_contacts` | `count` | There are more than 128 |
 
@@ -102,6 +103,45 @@ Tilt isn't modelled. Allow for it by widening the tolerances.
 
 For 128 pins, `sweep_pins` takes about 1 µs more than `sweep`, the report about 3 µs and the band 4 to 30 µs, however large the lengths and the tolerances are.
 
+## Variants
+If a housing is sold with some positions left empty, keep the one design, and give `sweep_pins`, `margins` or `band` the set of contacts that are *unfitted*.
+
+```stet
+import connectors/makeorder { ContactSet, Pin }
+
+fn main() {
+  pins = [
+    Pin.ground(touch_depth: 200, wipe: 600),
+    Pin.signal(touch_depth: 800, wipe: 500, ground: 0),
+    Pin.signal(touch_depth: 900, wipe: 100, ground: 0),
+    Pin.signal(touch_depth: 900, wipe: 400, ground: 0),
+  ]
+
+  unfitted = ContactSet.of([2])
+  for step in makeorder.sweep_pins(pins, unfitted).insertion {
+    Console.print("{step.depth}: touching {step.touching}, wiped {step.wiped}")
+  }
+
+  for row in makeorder.margins(pins, unfitted) {
+    Console.print("signal {row.signal} on {row.ground}: drawn {row.drawn}, worst {row.worst}")
+  }
+}
+```
+```text
+200: touching [0], wiped []
+800: touching [0, 1], wiped [0]
+900: touching [0, 1, 3], wiped [0]
+1300: touching [0, 1, 3], wiped [0, 1, 3]
+signal 1 on 0: drawn 0, worst 0
+signal 3 on 0: drawn 100, worst 100
+```
+
+An unfitted contact is in no set, makes no step and has no row, and the others keep their numbers. It isn't itself checked, but it still counts towards the limit of 128. A number that the design doesn't reach changes nothing.
+
+To leave out a ground, leave out its signals too. Make only contact 0 unfitted above, and all three calls fail with "signal 1 depends on 0, which isn't a ground".
+
+A variant takes about as long as the whole design.
+
 ## What's proved
 Designs:
 - `Contact.ground` and `Contact.signal` make a contact with just the lengths, the role and the ground that you gave.
@@ -117,23 +157,29 @@ Strokes:
 - Withdrawal is insertion in reverse.
 - The sweep, which jumps from one change to the next (fast.stet), gives the same steps as checking every micrometre (plain.stet).
 
-Tolerances:
+Tolerances, where a contact or a signal means a fitted one:
 - `Pin.ground` and `Pin.signal` make a pin with just the contact and the tolerance that you gave.
-- `sweep_pins` accepts a design exactly when it has none of the other three faults and no part has an early signal. It reports faults in the same order as `sweep`, and a shortfall is the largest that any part has. Its stroke is the one that `sweep` gives for the contacts as drawn.
+- `sweep_pins` accepts a design exactly when it has none of the other three faults and no part has an early signal. It reports faults in the same order as `sweep`, and a shortfall is the largest that any part has. With nothing unfitted, its stroke is the one that `sweep` gives for the contacts as drawn.
 - `margins` refuses just the designs that have one of those other faults, and names the first. Its report has one row for each signal, in order, with the right ground and margin as drawn. Each worst margin is one that some part really has, and no part has a smaller one.
 - `band` is refused just when, and as, `sweep_pins` is. It has one step for each depth at which one of the four sets changes, in order, and no others. In the last, every contact is surely wiped. Withdrawal is insertion in reverse.
 - In each step, and from `at`, the four sets are exactly what checking every part would give. Wherever a signal may be touching, its ground is surely wiped.
 - Going deeper loses no contact from any of the four sets, and each wiped set is inside the touching set of its kind.
 
+Variants:
+- All that's listed under tolerances holds whichever contacts are unfitted. An unfitted contact counts towards the limit of 128, and has no fault of its own. A fitted signal that depends on one has a bad ground.
+- An unfitted contact is in no set of a stroke or a band, in a step or from `at`, and in no row of the report.
+- In a stroke's steps and from `at`, each fitted contact is touching and wiped at just the depths that it's drawn to be, under its own number. A signal is never in a set without its ground, already wiped.
+- A stroke has a step at a depth exactly when one of its sets changes there.
+
 Reading the answer:
-- A set has contact n exactly when bit n of `bits` is 1, for all 128 bits. `including`, `union` and `difference` give just the contacts that they should.
+- A set has contact n exactly when bit n of `bits` is 1, for all 128 bits. `ContactSet.of`, `including`, `union` and `difference` give just the contacts that they should.
 - `numbers()` lists just the set's contacts, once each and lowest first, and a set prints as that list does.
 - A refusal prints the sentence for its kind, with its own numbers in their places.
 
-No call panics and every call ends, so a program that says `must not panic` and `must terminate` can use the package. The one condition is on `including`, below.
+No call panics and every call ends, so a program that says `must not panic` and `must terminate` can use the package. The one condition is on contacts' numbers, below.
 
 ## Where the proofs stop
-- **Checked at run time:** `including` takes only a number from 0 to 127. Where your program can't prove that, a number outside the range panics.
-- **Only tested:** the brackets and commas in a printed set, which come from how Stet prints a list; that a tolerance which you leave out is 0; that other programs can use the public names; and the demo's output.
+- **Checked at run time:** `ContactSet.of` and `including` take only numbers from 0 to 127. Where your program can't prove that, a number outside the range panics.
+- **Only tested:** the brackets and commas in a printed set, which come from how Stet prints a list; that a tolerance which you leave out is 0; that `margins` and `band` take nothing as unfitted unless you give a set; that an unfitted number which the design doesn't reach changes nothing; that other programs can use the public names; and the demo's output.
 - **Only measured:** the times above. Tests do work out a stroke and a band as long as an Int, which code that visited each micrometre would never finish.
 - **Assumed:** the claims of Stet's standard library, and that memory doesn't run out. The proofs are about the lengths and the tolerances that you give, so they allow nothing more for a tilted plug.
