@@ -143,24 +143,28 @@ To leave out a ground, leave out its signals too. Make only contact 0 unfitted a
 A variant takes about as long as the whole design.
 
 ## What's proved
-Designs:
+Designs, as `sweep` checks them:
 - `Contact.ground` and `Contact.signal` make a contact with just the lengths, the role and the ground that you gave.
 - `makeorder.max_contacts` is 128.
-- A design is accepted exactly when it has none of the four faults above. A refusal names a fault that the design really has.
-- Of several faults, too many contacts is reported first, then a bad length, a bad ground and an early signal. Within one kind it's the lowest-numbered contact's, which for the last two is the signal's.
+- A design is accepted exactly when it has none of the four faults in the table of refusals. A refusal names a fault that the design really has.
+- Of several faults, too many contacts is reported first, then a bad length, a bad ground and an early signal. Within one kind, the lowest-numbered contact is reported. A bad ground or an early signal goes by the signal's number.
 - A shortfall is exactly the distance for which the signal would have been touching without its ground wiped.
 
 Strokes:
 - Insertion has one step for each depth at which something changes, in order, and no others. Each step's sets, and those from `at`, have just the contacts that are touching and wiped at that depth. The last step has every contact, wiped.
 - In insertion, in withdrawal and from `at`, a signal is never in a set without its ground, already wiped, and the wiped set is inside the touching set.
-- Each set at a deeper point contains the same set at a shallower point.
+- Going deeper loses no contact from either set.
 - Withdrawal is insertion in reverse.
 - The sweep, which jumps from one change to the next (fast.stet), gives the same steps as checking every micrometre (plain.stet).
 
-Tolerances, where a contact or a signal means a fitted one:
+Tolerances, for the contacts that are fitted:
 - `Pin.ground` and `Pin.signal` make a pin with just the contact and the tolerance that you gave.
-- `sweep_pins` accepts a design exactly when it has none of the other three faults and no part has an early signal. It reports faults in the same order as `sweep`, and a shortfall is the largest that any part has. With nothing unfitted, its stroke is the one that `sweep` gives for the contacts as drawn.
-- `margins` refuses just the designs that have one of those other faults, and names the first. Its report has one row for each signal, in order, with the right ground and margin as drawn. Each worst margin is one that some part really has, and no part has a smaller one.
+- `sweep_pins` accepts a design exactly when it has at most 128 contacts, no bad length and no bad ground, and no part has an early signal. It reports faults in the same order as `sweep`.
+- A shortfall is the largest that the named signal has in any part. That's the lowest-numbered early signal, so another may be short by more. `margins` lists them all.
+- With nothing unfitted, `sweep_pins` gives the stroke that `sweep` gives for the contacts as drawn. A made part may reach each step sooner or later, as the band shows.
+- `margins` refuses a design just when it has too many contacts, a bad length or a bad ground, and names the first fault. So getting a report doesn't mean that the design is safe.
+- The report has one row for each signal, with the right ground and margin as drawn. The smallest worst margin comes first, and ties go by signal number.
+- A signal's worst margin is one that it really has in some part, and it has no smaller one in any.
 - `band` is refused just when, and as, `sweep_pins` is. It has one step for each depth at which one of the four sets changes, in order, and no others. In the last, every contact is surely wiped. Withdrawal is insertion in reverse.
 - In each step, and from `at`, the four sets are exactly what checking every part would give. Wherever a signal may be touching, its ground is surely wiped.
 - Going deeper loses no contact from any of the four sets, and each wiped set is inside the touching set of its kind.
@@ -183,3 +187,4 @@ No call panics and every call ends, so a program that says `must not panic` and 
 - **Only tested:** the brackets and commas in a printed set, which come from how Stet prints a list; that a tolerance which you leave out is 0; that `margins` and `band` take nothing as unfitted unless you give a set; that an unfitted number which the design doesn't reach changes nothing; that other programs can use the public names; and the demo's output.
 - **Only measured:** the times above. Tests do work out a stroke and a band as long as an Int, which code that visited each micrometre would never finish.
 - **Assumed:** the claims of Stet's standard library, and that memory doesn't run out. The proofs are about the lengths and the tolerances that you give, so they allow nothing more for a tilted plug.
+- **Not checked:** that the housing lets the plug go deep enough to wipe every contact. Compare the band's last step with your seated depth. The stroke's last step is only as drawn, and a made part may need more.
