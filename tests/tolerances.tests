@@ -59,6 +59,17 @@ test "a tolerance can't be negative, reach below 0 or overflow" {
   expect verdict([Pin.ground(0, 0), Pin.signal(100, 20, 0, early, late)]) == bad_length(1)
 }
 
+test "a contact that may touch before depth 0 is told so, in the sentence for any bad length" {
+  sentence =
+    "contact 0 may touch before depth 0, or has a negative or overflowing depth, wipe or tolerance"
+  expect verdict([Pin.ground(10, 600, early: 25)]) == sentence
+  expect sweep([Contact.ground(10, -1)]) fails refusal and "{refusal}" == sentence
+
+  just_deep_enough = [Pin.ground(25, 600, early: 25)]
+  expect verdict(just_deep_enough) == "accepted"
+  expect band(just_deep_enough).insertion.map(step => step.depth) == [0, 25, 600, 625]
+}
+
 test "a tolerance can reach the largest Int, and so can a shortfall" {
   expect verdict(deepest_ground) == "accepted"
   expect verdict([deepest_ground[0], Pin.signal(7, 0, ground: 0, early: 7)])

@@ -154,6 +154,14 @@ test "a fitted signal whose ground is unfitted is refused" {
     == "signal 0 depends on 1, which isn't a ground"
 }
 
+test "a signal whose ground is unfitted is told so, in the sentence for any bad ground" {
+  ground = Pin.ground(200, 600)
+  expect verdict([ground, Pin.signal(800, 500, ground: 0)], [0])
+    == "signal 1 depends on 0, which is unfitted or isn't a ground"
+  expect verdict([ground, Pin.signal(800, 500, ground: 9)], [])
+    == "signal 1 depends on 9, which is unfitted or isn't a ground"
+}
+
 test "an unfitted ground takes a bad ground's place in the order of faults" {
   expect verdict(faulty, [0]) == "contact 1 has a negative or overflowing depth, wipe or tolerance"
   expect verdict(faulty, [0, 1]) == "signal 2 depends on 9, which isn't a ground"
