@@ -1,7 +1,7 @@
 # Notes
 
 ## Open questions
-- **What should happen to a fitted signal whose ground is unfitted?** The ticket for variants doesn't say. That ground is never wiped, so accepting the design would break rule 1, and dropping the signal too would break rule 9. So the sweep, the report and the band refuse it as a bad ground: "signal 1 depends on 0, which isn't a ground". A refusal of its own would read better, but a new case of `Refusal` would stop old callers' matches from compiling.
+None.
 
 ## Rules that must always hold
 A *part* is a connector as it's made, with each contact touching somewhere within its tolerance. An *unfitted* contact is a position that a variant of the design leaves empty, so no part has it.
@@ -21,7 +21,8 @@ A *part* is a connector as it's made, with each contact touching somewhere withi
 - A design with several faults is refused for one. Too many contacts comes first, then a bad length, then a bad ground, then an early signal. Among faults of one kind, the lowest-numbered contact's is reported. A bad ground or an early signal goes by the signal's number.
 - A contact has a bad length if its depth, its wipe or either tolerance is negative, if its earliest touch is below 0, or if its latest touch plus its wipe overflows.
 - A margin of exactly 0 is accepted. So a ground with no wipe may touch together with its signal.
-- A signal can't stand in as another signal's ground, and nor can an unfitted ground.
+- A signal can't stand in as another signal's ground, and nor can an unfitted ground. Both are refused as a bad ground.
+- Each kind of refusal has one sentence, whatever the cause, and that sentence names every cause.
 - An unfitted contact isn't itself checked, so it can't have a bad length, name a bad ground or be early. It still counts towards the limit of 128, and the other contacts keep their numbers.
 - An unfitted number that the design doesn't reach changes nothing.
 - A ground needn't have any signals, and may touch after signals that don't depend on it.

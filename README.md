@@ -138,7 +138,7 @@ signal 3 on 0: drawn 100, worst 100
 
 An unfitted contact is in no set, makes no step and has no row, and the others keep their numbers. It isn't itself checked, but it still counts towards the limit of 128. A number that the design doesn't reach changes nothing.
 
-To leave out a ground, leave out its signals too. Make only contact 0 unfitted above, and all three calls fail with "signal 1 depends on 0, which isn't a ground".
+To leave out a ground, leave out its signals too. Make only contact 0 unfitted above, and all three calls fail with "signal 1 depends on 0, which is unfitted or isn't a ground".
 
 A variant takes about as long as the whole design.
 

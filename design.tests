@@ -80,7 +80,7 @@ test "each refusal says what's wrong" {
   expect "{Refusal.too_many_contacts(TooManyContacts { count: 130 })}"
     == "the design has 130 contacts, and the most allowed is 128"
   expect "{Refusal.bad_length(BadLength { contact: 4 })}"
-    == "contact 4 has a negative or overflowing depth, wipe or tolerance"
+    == "contact 4 may touch before depth 0, or has a negative or overflowing depth, wipe or tolerance"
   expect "{Refusal.not_a_ground(NotAGround { signal: 4, ground: 9 })}"
-    == "signal 4 depends on 9, which isn't a ground"
+    == "signal 4 depends on 9, which is unfitted or isn't a ground"
 }

@@ -357,9 +357,9 @@ pub proof fn refusal_prints_its_fault(refusal: Refusal) {
   claim "{refusal}" == match refusal {
     :too_many_contacts(fault) =>
       "the design has {fault.count} contacts, and the most allowed is 128"
-    :bad_length(fault) =>
-      "contact {fault.contact} has a negative or overflowing depth, wipe or tolerance"
-    :not_a_ground(fault) => "signal {fault.signal} depends on {fault.ground}, which isn't a ground"
+    :bad_length(fault) => "contact {fault.contact} may touch before depth 0, or has a negative or overflowing depth, wipe or tolerance"
+    :not_a_ground(fault) =>
+      "signal {fault.signal} depends on {fault.ground}, which is unfitted or isn't a ground"
     :early_signal(fault) =>
       "signal {fault.signal} touches {fault.shortfall} µm before ground {fault.ground} is wiped"
   }

@@ -27,7 +27,7 @@ fn verdict(pins: [Pin]) -> Text {
 }
 
 fn bad_length(contact: Int) -> Text {
-  "contact {contact} has a negative or overflowing depth, wipe or tolerance"
+  "contact {contact} may touch before depth 0, or has a negative or overflowing depth, wipe or tolerance"
 }
 
 test "a signal that's early in some part is refused, though it isn't as drawn" {
@@ -80,7 +80,7 @@ test "a bad tolerance comes before a bad ground" {
   signal = Pin.signal(500, 100, ground: 7)
   expect verdict([signal, Pin.ground(10, 100, early: 11)]) == bad_length(1)
   expect verdict([signal, Pin.ground(10, 100, early: 10)])
-    == "signal 0 depends on 7, which isn't a ground"
+    == "signal 0 depends on 7, which is unfitted or isn't a ground"
 }
 
 test "of a bad tolerance and a bad wipe, the lowest-numbered is reported" {
@@ -90,7 +90,7 @@ test "of a bad tolerance and a bad wipe, the lowest-numbered is reported" {
 
 test "a bad ground comes before an early signal, and too many contacts before everything" {
   expect verdict(pair(800) + [Pin.signal(2000, 0, ground: 1)])
-    == "signal 2 depends on 1, which isn't a ground"
+    == "signal 2 depends on 1, which is unfitted or isn't a ground"
   expect verdict(List.filled(129, Pin.ground(0, 0, early: 1)))
     == "the design has 129 contacts, and the most allowed is 128"
 }

@@ -131,8 +131,9 @@ test "an unfitted ground neither starts the stroke nor ends it" {
 }
 
 test "an unfitted contact can't have a bad length or name a bad ground" {
-  expect verdict(faulty, []) == "contact 1 has a negative or overflowing depth, wipe or tolerance"
-  expect verdict(faulty, [1]) == "signal 2 depends on 9, which isn't a ground"
+  expect verdict(faulty, [])
+    == "contact 1 may touch before depth 0, or has a negative or overflowing depth, wipe or tolerance"
+  expect verdict(faulty, [1]) == "signal 2 depends on 9, which is unfitted or isn't a ground"
 
   unfitted = ContactSet.of([1, 2])
   expect depths(faulty, unfitted) == [100, 120, 150]
@@ -148,10 +149,10 @@ test "nothing is worked out from an unfitted contact's numbers" {
 }
 
 test "a fitted signal whose ground is unfitted is refused" {
-  expect verdict(housing, [0]) == "signal 1 depends on 0, which isn't a ground"
-  expect verdict(housing, [0, 1, 2]) == "signal 3 depends on 0, which isn't a ground"
+  expect verdict(housing, [0]) == "signal 1 depends on 0, which is unfitted or isn't a ground"
+  expect verdict(housing, [0, 1, 2]) == "signal 3 depends on 0, which is unfitted or isn't a ground"
   expect verdict([Pin.signal(0, 0, ground: 1), Pin.ground(Int.max_value(), 1)], [1])
-    == "signal 0 depends on 1, which isn't a ground"
+    == "signal 0 depends on 1, which is unfitted or isn't a ground"
 }
 
 test "a signal whose ground is unfitted is told so, in the sentence for any bad ground" {
@@ -163,12 +164,13 @@ test "a signal whose ground is unfitted is told so, in the sentence for any bad 
 }
 
 test "an unfitted ground takes a bad ground's place in the order of faults" {
-  expect verdict(faulty, [0]) == "contact 1 has a negative or overflowing depth, wipe or tolerance"
-  expect verdict(faulty, [0, 1]) == "signal 2 depends on 9, which isn't a ground"
+  expect verdict(faulty, [0])
+    == "contact 1 may touch before depth 0, or has a negative or overflowing depth, wipe or tolerance"
+  expect verdict(faulty, [0, 1]) == "signal 2 depends on 9, which is unfitted or isn't a ground"
   expect verdict(faulty + [Pin.signal(0, 0, ground: 9)], [0, 1, 2])
-    == "signal 3 depends on 0, which isn't a ground"
+    == "signal 3 depends on 0, which is unfitted or isn't a ground"
   expect verdict(tight + [Pin.ground(0, 0), Pin.signal(0, 0, ground: 4)], [4])
-    == "signal 5 depends on 4, which isn't a ground"
+    == "signal 5 depends on 4, which is unfitted or isn't a ground"
 }
 
 test "with every contact unfitted, there's nothing to give" {
