@@ -25,7 +25,7 @@ A *part* is a connector as it's made, with each contact touching somewhere withi
 - Each kind of refusal has one sentence, whatever the cause, and that sentence names every cause.
 - An unfitted contact isn't itself checked, so it can't have a bad length, name a bad ground or be early. It still counts towards the limit of 128, and the other contacts keep their numbers.
 - An unfitted number that the design doesn't reach changes nothing.
-- A ground needn't have any signals, and may touch after signals that don't depend on it.
+- A ground needn't have any signals.
 - A design with no contacts, or with all of them unfitted, is accepted, and has no steps and an empty report.
 - The stroke of a design with tolerances is the stroke as drawn.
 - There's no seated depth. The stroke and the band run until the last fitted contact is wiped, and nothing checks that the housing lets the plug go that far.

@@ -51,6 +51,41 @@ demo/main.stet shows both directions and catches a refusal. Build it with `stet 
 
 In bench/main.stet, checking and sweeping 128 contacts takes about 2 µs with four lengths of pin, and 5 to 10 µs if they all differ, however long the stroke is.
 
+## Grounds aren't checked
+**A signal is checked only against its one ground, and a ground is never checked against an earlier contact.** So if you give power as the data's ground, power may touch ahead of the real ground, and the design is still accepted. So is a shield that you give as a ground, even if it touches last.
+
+To check three levels, such as ground, then power, then data, make two runs. The order is right only if both are accepted.
+
+```stet
+import connectors/makeorder { Contact }
+
+fn main() {
+  ground = Contact.ground(touch_depth: 200, wipe: 600)
+
+  // In the first run, power and data are both signals on the ground.
+  _ = makeorder.sweep([
+    ground,
+    Contact.signal(touch_depth: 800, wipe: 400, ground: 0),
+    Contact.signal(touch_depth: 1200, wipe: 400, ground: 0),
+  ])
+
+  // In the second, power is a ground, and data is a signal on it.
+  _ = makeorder.sweep([
+    ground,
+    Contact.ground(touch_depth: 800, wipe: 400),
+    Contact.signal(touch_depth: 1200, wipe: 400, ground: 1),
+  ])
+}
+```
+
+| Power | Data | First run | Second run |
+|-|-|-|-|
+| 800 | 1200 | Accepted | Accepted |
+| 100 | 800 | "signal 1 touches 700 µm before ground 0 is wiped" | Accepted |
+| 1500 | 800 | Accepted | "signal 2 touches 1100 µm before ground 1 is wiped" |
+
+A shield that must touch first is checked in the same way, as the first of the three levels.
+
 ## Tolerances
 A `Pin` is a contact with a tolerance. In a made *part*, it touches anywhere from `early` µm before its drawn depth to `late` µm after it, whatever the other pins do. Both are 0 unless you give them. Its wipe doesn't vary, and starts where it really touches.
 
@@ -187,4 +222,4 @@ No call panics and every call ends, so a program that says `must not panic` and 
 - **Only tested:** the brackets and commas in a printed set, which come from how Stet prints a list; that a tolerance which you leave out is 0; that `margins` and `band` take nothing as unfitted unless you give a set; that an unfitted number which the design doesn't reach changes nothing; that other programs can use the public names; and the demo's output.
 - **Only measured:** the times above. Tests do work out a stroke and a band as long as an Int, which code that visited each micrometre would never finish.
 - **Assumed:** the claims of Stet's standard library, and that memory doesn't run out. The proofs are about the lengths and the tolerances that you give, so they allow nothing more for a tilted plug.
-- **Not checked:** that the housing lets the plug go deep enough to wipe every contact. Compare the band's last step with your seated depth. The stroke's last step is only as drawn, and a made part may need more.
+- **Not checked:** a ground's place in the order, as "Grounds aren't checked" explains, and that the housing lets the plug go deep enough to wipe every contact. Compare the band's last step with your seated depth. The stroke's last step is only as drawn, and a made part may need more.
