@@ -32,6 +32,8 @@ pub type BadLength = design.BadLength
 pub type NotAGround = design.NotAGround
 pub type EarlySignal = design.EarlySignal
 
+pub type BadContactNumber = sets.BadContactNumber
+
 // The stroke of a design that was accepted. It has a step for each depth at which either set
 // changes, shallowest first.
 pub type Stroke { pub readonly insertion: List<Step> }

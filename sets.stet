@@ -23,6 +23,29 @@ pub fn ContactSet.of(numbers: [ContactNumber]) -> ContactSet {
   set
 }
 
+// A number that no contact can have.
+pub data BadContactNumber { number: Int }
+
+BadContactNumber is Shown {
+  fn text(self) -> Text {
+    "contact number {@number} is outside 0 to {max_contacts - 1}"
+  }
+}
+
+// Like `of`, for numbers that nothing has checked. It fails with the first that's out of range.
+pub fn ContactSet.from_numbers(numbers: [Int]) -> ContactSet fails BadContactNumber {
+  claim succeeds == every number in numbers { 0 <= number <= 127 }
+  claim if succeeds {
+    every n: Int { result.has(n) == numbers.has(n) }
+  }
+
+  claim if fails bad {
+    numbers.first_where(number => number < 0 or number > 127) == bad.number
+  }
+
+  ContactSet.of(numbers.map(ContactNumber))
+}
+
 // Returns false for a number that no contact can have.
 pub fn ContactSet.has(self, number: Int) -> Bool {
   claim result == (has_bit(@bits.low, number) or has_bit(@bits.high, number - 64))

@@ -43,11 +43,18 @@ fn use_variant(pins: [Pin], numbers: [Int], depth: Int) -> Text {
   "{report} {stroke.withdrawal()} {stroke.at(depth)} {band.withdrawal()} {band.at(depth)}"
 }
 
+fn use_unchecked_numbers(numbers: [Int]) -> Text {
+  set = ContactSet.from_numbers(numbers) catch bad { return "{bad} {bad.number}" }
+  again = ContactSet.from_numbers(set.numbers()) catch bad { return "{bad}" }
+  "{again}"
+}
+
 fn main() {
   [a, b, c] = Env.args().filter_map(arg => arg.to_int()) else return
   Console.print(use_everything([Contact.ground(a, b), Contact.signal(a, b, c)], a, b))
   Console.print(use_tolerances([Pin.ground(a, b, c, a), Pin.signal(a, b, c, b, c)], a))
   Console.print(use_variant([Pin.ground(a, b, c, a), Pin.signal(a, b, c, b, c)], [b, c], a))
+  Console.print(use_unchecked_numbers([a, b, c]))
 }
 END
 
