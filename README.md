@@ -36,6 +36,7 @@ On withdrawal, a contact lets go just short of the *last* step that has it. Abov
 | `stroke.withdrawal()` | The same steps, deepest first |
 | `stroke.at(depth)` | The `Step` for any depth |
 | `ContactSet.of(numbers)` | The set of those contacts. Each is a `ContactNumber`, from 0 to 127 |
+| `ContactSet.from_numbers(numbers)` | The same from any Ints, or it fails with a `BadContactNumber { number }` |
 | `set.has(n)`, `set.numbers()` | The contacts in a `ContactSet` |
 | `set.including(n)`, `set.union(other)`, `set.difference(other)` | Another set, such as the contacts that a step added |
 | `set.bits` | The set as a `U128`, in which contact n is bit n |
@@ -177,6 +178,30 @@ To leave out a ground, leave out its signals too. Make only contact 0 unfitted a
 
 A variant takes about as long as the whole design.
 
+`ContactSet.of` is for numbers that are written in your program. For those that it reads, such as a pinout's, use `ContactSet.from_numbers`. It takes any list of whole numbers, including a set's own `numbers()`, in any order and with any repeats. It gives their set, or fails with the first number in the list that's outside 0 to 127.
+
+```stet
+import connectors/makeorder { ContactSet }
+
+fn show_unfitted(numbers: [Int]) {
+  unfitted = ContactSet.from_numbers(numbers) catch bad {
+    Console.print("Check the pinout for {bad.number}")
+    return
+  }
+
+  Console.print("Unfitted: {unfitted}")
+}
+
+fn main() {
+  show_unfitted([127, 2, 2, 0])
+  show_unfitted([5, 128, -1])
+}
+```
+```text
+Unfitted: [0, 2, 127]
+Check the pinout for 128
+```
+
 ## What's proved
 Designs, as `sweep` checks them:
 - `Contact.ground` and `Contact.signal` make a contact with just the lengths, the role and the ground that you gave.
@@ -212,13 +237,14 @@ Variants:
 
 Reading the answer:
 - A set has contact n exactly when bit n of `bits` is 1, for all 128 bits. `ContactSet.of`, `including`, `union` and `difference` give just the contacts that they should.
+- `ContactSet.from_numbers` succeeds exactly when every number is from 0 to 127, and gives just those contacts. Otherwise it fails with the first number that isn't.
 - `numbers()` lists just the set's contacts, once each and lowest first, and a set prints as that list does.
 - A refusal prints the sentence for its kind, with its own numbers in their places.
 
 No call panics and every call ends, so a program that says `must not panic` and `must terminate` can use the package. The one condition is on contacts' numbers, below.
 
 ## Where the proofs stop
-- **Checked at run time:** `ContactSet.of` and `including` take only numbers from 0 to 127. Where your program can't prove that, a number outside the range panics.
+- **Checked at run time:** `ContactSet.of` and `including` take only numbers from 0 to 127. Where your program can't prove that, a number outside the range panics, so use `ContactSet.from_numbers`.
 - **Only tested:** the brackets and commas in a printed set, which come from how Stet prints a list; that a tolerance which you leave out is 0; that `margins` and `band` take nothing as unfitted unless you give a set; that an unfitted number which the design doesn't reach changes nothing; that other programs can use the public names; and the demo's output.
 - **Only measured:** the times above. Tests do work out a stroke and a band as long as an Int, which code that visited each micrometre would never finish.
 - **Assumed:** the claims of Stet's standard library, and that memory doesn't run out. The proofs are about the lengths and the tolerances that you give, so they allow nothing more for a tilted plug.

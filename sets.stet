@@ -43,7 +43,12 @@ pub fn ContactSet.from_numbers(numbers: [Int]) -> ContactSet fails BadContactNum
     numbers.first_where(number => number < 0 or number > 127) == bad.number
   }
 
-  ContactSet.of(numbers.map(ContactNumber))
+  var set = no_contacts
+  for number in numbers {
+    set = set.including(ContactNumber.of(number) else fail BadContactNumber { number })
+  }
+
+  set
 }
 
 // Returns false for a number that no contact can have.
