@@ -1,0 +1,78 @@
+// Writes the package's values as JSON and reads them back, in records of a caller's own.
+import json { Json }
+import makeorder {
+  BadContactNumber, BandStep, ContactSet, Margin, Pin, Refusal, Step, band, margins, sweep_pins,
+}
+
+data Variant is Json { unfitted: ContactSet }
+
+data Saved is Json {
+  pins: List<Pin>,
+  unfitted: ContactSet,
+  stroke: List<Step>,
+  band: List<BandStep>,
+  report: List<Margin>,
+  refusal: Refusal?,
+  bad_number: BadContactNumber?,
+}
+
+data Row is Json { row: Margin }
+
+const pins = [Pin.ground(200, 600), Pin.signal(800, 500, ground: 0)]
+
+fn expect_written_as<T: Json + Owned + Equal>(value: T, text: Str) {
+  expect json.encode(value) == text
+  expect json.decode<T>(text) == value
+}
+
+test "a set is written as its numbers, lowest first" {
+  expect_written_as(ContactSet.of([127, 2, 64]), "[2,64,127]")
+  expect_written_as(ContactSet {}, "[]")
+  expect_written_as(Variant { unfitted: ContactSet.of([2]) }, `{"unfitted":[2]}`)
+}
+
+test "a set is read from numbers in any order, with repeats" {
+  expect json.decode<ContactSet>("[127,2,2]").numbers() == [2, 127]
+}
+
+test "a list with anything but whole numbers from 0 to 127 is rejected" {
+  item = each("128", "-1", "1.5", "null", `"1"`, "true", "[1]", "18446744073709551617")
+  expect json.try_decode<ContactSet>("[{item}]") is none
+  expect json.decode<Variant>("\{\"unfitted\":[5,{item}]}") fails json.Error { .. }
+}
+
+test "a number that's out of range is reported with its field" {
+  expect json.decode<Variant>(`{"unfitted":[5,128]}`) fails problem
+    and "{problem}" == `"unfitted": must have only numbers from 0 to 127`
+}
+
+test "steps and rows are written as their fields" {
+  expect_written_as(sweep_pins(pins).insertion[1], `{"depth":800,"touching":[0,1],"wiped":[0]}`)
+  expect_written_as(
+    band(pins).insertion[0],
+    `{"depth":200,"may_be_touching":[0],"surely_touching":[0],"may_be_wiped":[],"surely_wiped":[]}`,
+  )
+
+  expect_written_as(
+    Row { row: margins(pins)[0] },
+    `{"row":{"signal":1,"ground":0,"drawn":0,"worst":0}}`,
+  )
+}
+
+test "a refusal is written as its kind and its fields" {
+  (design, text) = each(
+    (
+      [pins[0], Pin.signal(650, 500, ground: 0)],
+      `{"early_signal":{"signal":1,"ground":0,"shortfall":150}}`,
+    ),
+    ([pins[0], Pin.signal(800, 500, ground: 9)], `{"not_a_ground":{"signal":1,"ground":9}}`),
+    ([pins[0], Pin.ground(10, -1)], `{"bad_length":{"contact":1}}`),
+  )
+
+  expect sweep_pins(design) fails refusal and json.encode(refusal) == text
+  expect sweep_pins(design) fails refusal and json.decode<Refusal>(text) == refusal
+}
+
+test "a record of anything that the package takes or gives reads back the same" (saved: Saved) {
+  expect json.decode<Saved>(json.encode(saved)) == saved
+}
