@@ -1,6 +1,7 @@
 // What a user of the package can rely on, stated about its public calls. This file is only here for
 // its proofs.
 
+import json { Json }
 import ./bands { BandStep, band_loses_nothing, has_right_sets, wiped_are_touching }
 import ./design { Contact, Refusal, is_sound }
 import ./makeorder { band, margins, sweep, sweep_pins }
@@ -363,4 +364,27 @@ pub proof fn refusal_prints_its_fault(refusal: Refusal) {
     :early_signal(fault) =>
       "signal {fault.signal} touches {fault.shortfall} µm before ground {fault.ground} is wiped"
   }
+}
+
+// A caller's record that holds each kind of answer.
+pub data Saved is Json { set: ContactSet, step: Step, band_step: BandStep, refusal: Refusal }
+
+pub proof fn answers_read_back(saved: Saved) {
+  claim json.try_decode<Saved>(json.encode(saved)) == saved
+}
+
+pub fn is_set_written_as_its_numbers(set: ContactSet) -> Bool {
+  claim result
+
+  json.encode(set) == json.encode(set.numbers())
+}
+
+// Any text gives the set that handing over its numbers would, and is rejected if there's none.
+pub fn is_set_read_as_its_numbers(text: Str) -> Bool {
+  claim result
+
+  set = json.try_decode<ContactSet>(text)
+  numbers = json.try_decode<List<Int>>(text) else return set is none
+  handed_over = ContactSet.from_numbers(numbers) catch _ { return set is none }
+  set == handed_over
 }

@@ -17,7 +17,10 @@ cat > src/main.stet <<'END'
 must not panic
 must terminate
 
-import connectors/makeorder { Contact, ContactNumber, ContactSet, Pin }
+import json { Json }
+import connectors/makeorder { BandStep, Contact, ContactNumber, ContactSet, Pin, Refusal, Step }
+
+data Saved is Json { set: ContactSet, stroke: List<Step>, band: List<BandStep>, refusal: Refusal }
 
 // Makes every public call, on a design and numbers about which nothing is known.
 fn use_everything(contacts: [Contact], depth: Int, number: Int) -> Text {
@@ -49,7 +52,13 @@ fn use_unchecked_numbers(numbers: [Int]) -> Text {
   "{again}"
 }
 
+fn use_json(text: Str) -> Text {
+  saved = json.decode<Saved>(text) catch problem { return "{problem}" }
+  json.encode(saved)
+}
+
 fn main() {
+  for arg in Env.args() { Console.print(use_json("{arg}")) }
   [a, b, c] = Env.args().filter_map(arg => arg.to_int()) else return
   Console.print(use_everything([Contact.ground(a, b), Contact.signal(a, b, c)], a, b))
   Console.print(use_tolerances([Pin.ground(a, b, c, a), Pin.signal(a, b, c, b, c)], a))
