@@ -16,7 +16,8 @@ A *part* is a connector as it's made, with each contact touching somewhere withi
 8. An unfitted contact is in no set and no row, and there's no step at which nothing changes.
 9. In any stroke or band that's given, each fitted contact has the number, and touches and is wiped at the depths, that its own drawing and tolerance give.
 10. With nothing unfitted, every answer is the one for the whole design.
-11. A list of numbers that's handed to `ContactSet.from_numbers` gives just the set of those contacts, or is rejected. It never stops the program.
+11. A list of numbers that's handed to `ContactSet.from_numbers`, or read from JSON as a set, gives just the set of those contacts or is rejected. It never stops the program.
+12. A set, a step or a refusal that's written as JSON reads back the same.
 
 ## Other rules
 - A design with several faults is refused for one. Too many contacts comes first, then a bad length, then a bad ground, then an early signal. Among faults of one kind, the lowest-numbered contact's is reported. A bad ground or an early signal goes by the signal's number.
@@ -27,6 +28,8 @@ A *part* is a connector as it's made, with each contact touching somewhere withi
 - An unfitted contact isn't itself checked, so it can't have a bad length, name a bad ground or be early. It still counts towards the limit of 128, and the other contacts keep their numbers.
 - An unfitted number that the design doesn't reach changes nothing.
 - A rejected number prints as "contact number 128 is outside 0 to 127".
+- In JSON, a set's numbers are read as any Int is, so `1.0` is 1 and `1e2` is rejected.
+- A step that's read from JSON isn't checked against a design. A set that's missing from a band step is read as empty, as a pin's missing tolerance is read as 0.
 - A ground needn't have any signals.
 - A design with no contacts, or with all of them unfitted, is accepted, and has no steps and an empty report.
 - The stroke of a design with tolerances is the stroke as drawn.

@@ -202,6 +202,31 @@ Unfitted: [0, 2, 127]
 Check the pinout for 128
 ```
 
+## Saving as JSON
+A record of yours that says `is Json` can hold pins, report rows, sets, stroke steps, band steps and refusals. For a stroke or a band, save its `insertion`.
+
+```stet
+import json { Json }
+import connectors/makeorder { ContactSet, Pin, Step }
+
+data Variant is Json { unfitted: ContactSet, stroke: List<Step> }
+
+fn main() {
+  pins = [Pin.ground(200, 600), Pin.signal(800, 500, ground: 0)]
+  unfitted = ContactSet.of([1])
+
+  text = json.encode(Variant { unfitted, stroke: makeorder.sweep_pins(pins, unfitted).insertion })
+  Console.print(text)
+  Console.print("{json.decode<Variant>(text).unfitted}")
+}
+```
+```text
+{"unfitted":[1],"stroke":[{"depth":200,"touching":[0],"wiped":[]},{"depth":800,"touching":[0],"wiped":[0]}]}
+[1]
+```
+
+A set is written as the list of its numbers, lowest first, and is read from a list in any order, with any repeats. A list with anything but whole numbers from 0 to 127 is rejected, as other bad JSON is. A refusal is written as its kind and its fields, such as `{"early_signal":{"signal":1,"ground":0,"shortfall":150}}`.
+
 ## What's proved
 Designs, as `sweep` checks them:
 - `Contact.ground` and `Contact.signal` make a contact with just the lengths, the role and the ground that you gave.
@@ -241,11 +266,16 @@ Reading the answer:
 - `numbers()` lists just the set's contacts, once each and lowest first, and a set prints as that list does.
 - A refusal prints the sentence for its kind, with its own numbers in their places.
 
+JSON:
+- A set, a stroke step, a band step or a refusal that's written as JSON reads back the same.
+- A set is written just as the list of its `numbers()` is.
+- Text is read as a set exactly when it's a list of Ints that `ContactSet.from_numbers` accepts, and it gives that set.
+
 No call panics and every call ends, so a program that says `must not panic` and `must terminate` can use the package. The one condition is on contacts' numbers, below.
 
 ## Where the proofs stop
 - **Checked at run time:** `ContactSet.of` and `including` take only numbers from 0 to 127. Where your program can't prove that, a number outside the range panics, so use `ContactSet.from_numbers`.
-- **Only tested:** the brackets and commas in a printed set, which come from how Stet prints a list; that a tolerance which you leave out is 0; that `margins` and `band` take nothing as unfitted unless you give a set; that an unfitted number which the design doesn't reach changes nothing; that other programs can use the public names; and the demo's output.
+- **Only tested:** the brackets and commas in a printed set, which come from how Stet prints a list; the names and the layout of a step's or a refusal's JSON; how a `BadContactNumber` prints and is saved; that a refusal's sentence has words for the real mistake; that a tolerance which you leave out is 0; that `margins` and `band` take nothing as unfitted unless you give a set; that an unfitted number which the design doesn't reach changes nothing; that other programs can use the public names; and the demo's output.
 - **Only measured:** the times above. Tests do work out a stroke and a band as long as an Int, which code that visited each micrometre would never finish.
 - **Assumed:** the claims of Stet's standard library, and that memory doesn't run out. The proofs are about the lengths and the tolerances that you give, so they allow nothing more for a tilted plug.
 - **Not checked:** a ground's place in the order, as "Grounds aren't checked" explains, and that the housing lets the plug go deep enough to wipe every contact. Compare the band's last step with your seated depth. The stroke's last step is only as drawn, and a made part may need more.

@@ -1,6 +1,7 @@
 // The tolerance band, which says what's mated at each depth in some part, and what is in every
 // part.
 
+import json { Json }
 import ./design { is_fitted }
 import ./fast
 import ./pins { Pin, are_well_formed, earliest_part, earliest_touch, latest_part, latest_touch }
@@ -8,7 +9,7 @@ import ./sets { ContactSet, max_contacts, no_contacts }
 import ./steps { Step, contains, has_step_at, is_right, is_sweep, sets_at }
 
 // A contact may be touching or wiped if it is in at least one part, and surely is if it is in all.
-pub data BandStep {
+pub data BandStep is Json {
   depth: Int,
   may_be_touching: ContactSet = no_contacts,
   surely_touching: ContactSet = no_contacts,

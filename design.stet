@@ -1,6 +1,7 @@
 // A connector's contacts, and the check that refuses an unsafe design. Lengths are in micrometres.
 // An unfitted contact keeps its place in the list, but its lengths and its role may be nonsense.
 
+import json { Json }
 import ./sets { ContactSet, max_contacts, no_contacts }
 
 // A signal names the ground that it depends on, by that ground's position in the design.
@@ -45,6 +46,8 @@ pub type Refusal =
   | bad_length(BadLength)
   | not_a_ground(NotAGround)
   | early_signal(EarlySignal)
+
+Refusal is Json
 
 Refusal is Shown {
   fn text(self) -> Text {

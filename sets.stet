@@ -1,5 +1,6 @@
 // Sets of contacts, held as 128-bit masks.
 
+import json { Json }
 import u128 { U128 }
 
 pub const max_contacts = 128
@@ -24,7 +25,7 @@ pub fn ContactSet.of(numbers: [ContactNumber]) -> ContactSet {
 }
 
 // A number that no contact can have.
-pub data BadContactNumber { number: Int }
+pub data BadContactNumber is Json { number: Int }
 
 BadContactNumber is Shown {
   fn text(self) -> Text {
@@ -101,6 +102,23 @@ pub fn ContactSet.numbers(self) -> List<Int> {
 
 ContactSet is Shown {
   fn text(self) -> Text { "{@numbers()}" }
+}
+
+// A set is saved as the list of its numbers.
+pub ContactSet is StandIn {
+  rejection = "must have only numbers from 0 to 127"
+
+  fn stand_in(self) -> List<Int> {
+    claim ContactSet.from_stand_in(result) == self
+
+    numbers = @numbers()
+    proof if ContactSet.from_stand_in(numbers) is some(set) { same_members_are_equal(set, self) }
+    numbers
+  }
+
+  fn from_stand_in(take numbers: List<Int>) -> ContactSet? {
+    ContactSet.from_numbers(numbers) catch _ { return none }
+  }
 }
 
 pub proof fn same_members_are_equal(a: ContactSet, b: ContactSet) {

@@ -1,10 +1,11 @@
 // What a sweep reports, and what it means for that to be right.
 
+import json { Json }
 import ./design { Contact, is_fitted }
 import ./sets { ContactSet, max_contacts, no_contacts, same_members_are_equal }
 
 // The contacts that are touching, and those that are fully wiped, at one depth.
-pub data Step { depth: Int, touching: ContactSet, wiped: ContactSet }
+pub data Step is Json { depth: Int, touching: ContactSet, wiped: ContactSet }
 
 // Looks up any depth in a sweep's steps.
 pub fn sets_at(steps: [Step], depth: Int) -> Step {
