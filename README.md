@@ -202,6 +202,17 @@ Unfitted: [0, 2, 127]
 Check the pinout for 128
 ```
 
+### If a program from before variants doesn't build
+If it keeps `sweep_pins`, `margins` or `band` in a variable with no type written, a call with just the pins now has too few arguments. Add `(_)` where it's kept, and leave the calls as they are:
+
+```diff
+- report_of = makeorder.margins
++ report_of = makeorder.margins(_)
+  rows = report_of(pins)
+```
+
+The package can't spare you this edit. In Stet, a function that's kept by its bare name takes all of its parameters, and one name can't have two lists of them.
+
 ## Saving as JSON
 A record of yours that says `is Json` can hold pins, report rows, sets, stroke steps, band steps and refusals. For a stroke or a band, save its `insertion`.
 
