@@ -111,9 +111,7 @@ pub ContactSet is StandIn {
   fn stand_in(self) -> List<Int> {
     claim ContactSet.from_stand_in(result) == self
 
-    numbers = @numbers()
-    proof if ContactSet.from_stand_in(numbers) is some(set) { same_members_are_equal(set, self) }
-    numbers
+    @numbers()
   }
 
   fn from_stand_in(take numbers: List<Int>) -> ContactSet? {
