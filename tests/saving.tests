@@ -3,6 +3,7 @@ import json { Json }
 import makeorder {
   BadContactNumber, BandStep, ContactSet, Margin, Pin, Refusal, Step, band, margins, sweep_pins,
 }
+import ./designs { largest }
 
 data Variant is Json { unfitted: ContactSet }
 
@@ -75,4 +76,12 @@ test "a refusal is written as its kind and its fields" {
 
 test "a record of anything that the package takes or gives reads back the same" (saved: Saved) {
   expect json.decode<Saved>(json.encode(saved)) == saved
+}
+
+test "the largest design's stroke and band read back the same" {
+  stroke = sweep_pins(largest()).insertion
+  expect json.decode<List<Step>>(json.encode(stroke)) == stroke
+
+  steps = band(largest()).insertion
+  expect json.decode<List<BandStep>>(json.encode(steps)) == steps
 }
