@@ -1,12 +1,7 @@
 import makeorder { BandStep, Contact, ContactNumber, ContactSet, Pin, band, sweep_pins }
 import u128
+import ./answers { band_sets, describe_band }
 import ./designs { any_small_design, deepest_ground, e14, every_part, largest, lopsided, pair }
-
-fn sets(step: BandStep) -> List<ContactSet> {
-  [step.may_be_touching, step.surely_touching, step.may_be_wiped, step.surely_wiped]
-}
-
-fn describe(step: BandStep) -> Text { "{step.depth}: {sets(step).map(set => "{set}").join(", ")}" }
 
 test "the band has a step wherever one of its four sets changes, in either direction" {
   steps: List<Text> = [
@@ -19,21 +14,21 @@ test "the band has a step wherever one of its four sets changes, in either direc
     "1375: [0, 1], [0, 1], [0, 1], [0, 1]",
   ]
 
-  expect band(pair(850)).insertion.map(describe) == steps
-  expect band(pair(850)).withdrawal().map(describe) == steps.reversed()
+  expect band(pair(850)).insertion.map(describe_band) == steps
+  expect band(pair(850)).withdrawal().map(describe_band) == steps.reversed()
 }
 
 test "the band can be read before, at, between and after its steps" {
   found = band(pair(850))
-  expect describe(found.at(-1)) == "-1: [], [], [], []"
-  expect describe(found.at(174)) == "174: [], [], [], []"
-  expect describe(found.at(175)) == "175: [0], [], [], []"
-  expect describe(found.at(824)) == "824: [0], [0], [0], []"
-  expect describe(found.at(5000)) == "5000: [0, 1], [0, 1], [0, 1], [0, 1]"
+  expect describe_band(found.at(-1)) == "-1: [], [], [], []"
+  expect describe_band(found.at(174)) == "174: [], [], [], []"
+  expect describe_band(found.at(175)) == "175: [0], [], [], []"
+  expect describe_band(found.at(824)) == "824: [0], [0], [0], []"
+  expect describe_band(found.at(5000)) == "5000: [0, 1], [0, 1], [0, 1], [0, 1]"
 }
 
 test "a contact may be wiped before it's surely touching" {
-  expect band(lopsided).insertion.map(describe) == [
+  expect band(lopsided).insertion.map(describe_band) == [
     "0: [0], [], [], []",
     "20: [0], [], [0], []",
     "105: [0], [0], [0], []",
@@ -52,21 +47,21 @@ test "with no tolerances, both kinds of set are the stroke's" {
   steps = band(pins).insertion
   expect steps.map(step => step.depth) == [200, 800, 1300]
   for i, drawn in sweep_pins(pins).insertion {
-    expect sets(steps[i]) == [drawn.touching, drawn.touching, drawn.wiped, drawn.wiped]
+    expect band_sets(steps[i]) == [drawn.touching, drawn.touching, drawn.wiped, drawn.wiped]
   }
 }
 
 test "a design with no contacts has a band with no steps" {
   found = band([])
   expect found.insertion.is_empty() and found.withdrawal().is_empty()
-  expect describe(found.at(7)) == "7: [], [], [], []"
+  expect describe_band(found.at(7)) == "7: [], [], [], []"
 }
 
 test "the largest design has 512 steps" {
   steps = band(largest()).insertion
   expect steps.size == 512
   expect steps[0].depth == 9 * e14 and steps[511].depth == 1285 * e14
-  expect sets(steps[511]).all(set => set.bits == u128.max_value)
+  expect band_sets(steps[511]).all(set => set.bits == u128.max_value)
 }
 
 fn contacts_where(size: Int, has: fn(Int) -> Bool) -> ContactSet {
@@ -105,7 +100,7 @@ test "the band is what checking every part at every micrometre would give" (_run
   for depth in -1..22 {
     here = check_every_part(parts, depth)
     expect found.at(depth) == here
-    if sets(here) != sets(before) { expected.push(here) }
+    if band_sets(here) != band_sets(before) { expected.push(here) }
     before = here
 
     for n in here.may_be_touching.numbers() {

@@ -1,11 +1,8 @@
 import makeorder { Margin, Pin, margins }
+import ./answers { rows }
 import ./designs {
   any_small_design, deepest_ground, e14, every_part, largest, lopsided, margin_in, pair,
   smallest_margin, two_early_signals,
-}
-
-fn rows(pins: [Pin]) -> List<(Int, Int, Int, Int)> {
-  margins(pins).map(row => (row.signal, row.ground, row.drawn, row.worst))
 }
 
 test "a row has the margin as drawn, and the worst one" {

@@ -1,6 +1,18 @@
-// A kind of refusal has one sentence, whatever its cause. These look at the drawing to see what's
-// really wrong, and expect the sentence to have words for it.
+// A kind of refusal has one sentence, whatever its cause. The first test spells each one out, so
+// that other files needn't. The rest look at the drawing to see what's really wrong, and expect the
+// sentence to have words for it.
 import makeorder { ContactSet, Pin, sweep_pins }
+import ./answers { bad_length, early_signal, not_a_ground, too_many_contacts }
+
+test "each refusal says what's wrong" {
+  expect "{early_signal(7, ground: 2, shortfall: 150)}"
+    == "signal 7 touches 150 µm before ground 2 is wiped"
+  expect "{too_many_contacts(130)}" == "the design has 130 contacts, and the most allowed is 128"
+  expect "{bad_length(4)}"
+    == "contact 4 may touch before depth 0, or has a negative or overflowing depth, wipe or tolerance"
+  expect "{not_a_ground(4, ground: 9)}"
+    == "signal 4 depends on 9, which is unfitted or isn't a ground"
+}
 
 fn length_mistakes(pin: Pin) -> List<Text> {
   (depth, wipe) = (pin.contact.touch_depth, pin.contact.wipe)

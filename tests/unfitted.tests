@@ -1,6 +1,10 @@
 import makeorder {
-  BandStep, ContactNumber, ContactSet, EarlySignal, NotAGround, Pin, Refusal, Step, band, margins,
+  BandStep, ContactNumber, ContactSet, EarlySignal, NotAGround, Pin, Step, band, margins,
   sweep_pins,
+}
+import ./answers {
+  accepted, bad_length, describe, describe_band, early_signal, not_a_ground, rows,
+  too_many_contacts, verdict,
 }
 import ./designs { any_small_design, any_unfitted, stranded_signal }
 
@@ -35,44 +39,8 @@ fn ladder(size: Int) -> List<Pin> {
   })
 }
 
-fn describe(step: Step) -> Text { "{step.depth}: {step.touching}, {step.wiped}" }
-
-fn describe_band(step: BandStep) -> Text {
-  touching = "{step.may_be_touching}, {step.surely_touching}"
-  "{step.depth}: {touching}, {step.may_be_wiped}, {step.surely_wiped}"
-}
-
 fn depths(pins: [Pin], unfitted: ContactSet) -> List<Int> {
   sweep_pins(pins, unfitted).insertion.map(step => step.depth)
-}
-
-fn rows(pins: [Pin], unfitted: ContactSet) -> List<(Int, Int, Int, Int)> {
-  margins(pins, unfitted).map(row => (row.signal, row.ground, row.drawn, row.worst))
-}
-
-fn sweep_refusal(pins: [Pin], unfitted: ContactSet) -> Refusal? {
-  _ = sweep_pins(pins, unfitted) catch refusal { return refusal }
-  none
-}
-
-fn report_refusal(pins: [Pin], unfitted: ContactSet) -> Refusal? {
-  _ = margins(pins, unfitted) catch refusal { return refusal }
-  none
-}
-
-fn band_refusal(pins: [Pin], unfitted: ContactSet) -> Refusal? {
-  _ = band(pins, unfitted) catch refusal { return refusal }
-  none
-}
-
-// Returns the sweep's answer, and expects the other calls to agree with it.
-fn verdict(pins: [Pin], numbers: [ContactNumber]) -> Text {
-  unfitted = ContactSet.of(numbers)
-  refusal = sweep_refusal(pins, unfitted)
-  expect band_refusal(pins, unfitted) == refusal
-  expect report_refusal(pins, unfitted)
-    == if refusal is some(:early_signal(_)) { none } else { refusal }
-  if refusal is some(fault) { "{fault}" } else { "accepted" }
 }
 
 test "an unfitted contact is in no set or row and makes no step, and the rest keep their numbers" {
@@ -92,8 +60,8 @@ test "an unfitted contact is in no set or row and makes no step, and the rest ke
 }
 
 test "an unfitted signal isn't early, and doesn't hide one that is" {
-  expect verdict(tight, []) == "signal 1 touches 175 µm before ground 0 is wiped"
-  expect verdict(tight, [1]) == "signal 2 touches 50 µm before ground 0 is wiped"
+  expect verdict(tight, []) == early_signal(1, ground: 0, shortfall: 175)
+  expect verdict(tight, [1]) == early_signal(2, ground: 0, shortfall: 50)
   expect rows(tight, ContactSet.of([1])) == [(2, 0, 0, -50), (3, 0, 50, 0)]
 }
 
@@ -131,9 +99,8 @@ test "an unfitted ground neither starts the stroke nor ends it" {
 }
 
 test "an unfitted contact can't have a bad length or name a bad ground" {
-  expect verdict(faulty, [])
-    == "contact 1 may touch before depth 0, or has a negative or overflowing depth, wipe or tolerance"
-  expect verdict(faulty, [1]) == "signal 2 depends on 9, which is unfitted or isn't a ground"
+  expect verdict(faulty, []) == bad_length(1)
+  expect verdict(faulty, [1]) == not_a_ground(2, ground: 9)
 
   unfitted = ContactSet.of([1, 2])
   expect depths(faulty, unfitted) == [100, 120, 150]
@@ -144,33 +111,29 @@ test "an unfitted contact can't have a bad length or name a bad ground" {
 test "nothing is worked out from an unfitted contact's numbers" {
   (a, b) = (each(Int.min_value(), Int.max_value()), each(Int.min_value(), Int.max_value()))
   spare = each(Pin.ground(a, b, early: b, late: a), Pin.signal(a, a, ground: b, early: b, late: b))
-  expect verdict([Pin.ground(200, 600), spare], [1]) == "accepted"
+  expect verdict([Pin.ground(200, 600), spare], [1]) == accepted
   expect depths([Pin.ground(200, 600), spare], ContactSet.of([1])) == [200, 800]
 }
 
 test "a fitted signal whose ground is unfitted is refused" {
-  expect verdict(housing, [0]) == "signal 1 depends on 0, which is unfitted or isn't a ground"
-  expect verdict(housing, [0, 1, 2]) == "signal 3 depends on 0, which is unfitted or isn't a ground"
+  expect verdict(housing, [0]) == not_a_ground(1, ground: 0)
+  expect verdict(housing, [0, 1, 2]) == not_a_ground(3, ground: 0)
   expect verdict([Pin.signal(0, 0, ground: 1), Pin.ground(Int.max_value(), 1)], [1])
-    == "signal 0 depends on 1, which is unfitted or isn't a ground"
+    == not_a_ground(0, ground: 1)
 }
 
-test "a signal whose ground is unfitted is told so, in the sentence for any bad ground" {
+test "a signal whose ground is unfitted is refused as one with any bad ground is" {
   ground = Pin.ground(200, 600)
-  expect verdict([ground, Pin.signal(800, 500, ground: 0)], [0])
-    == "signal 1 depends on 0, which is unfitted or isn't a ground"
-  expect verdict([ground, Pin.signal(800, 500, ground: 9)], [])
-    == "signal 1 depends on 9, which is unfitted or isn't a ground"
+  expect verdict([ground, Pin.signal(800, 500, ground: 0)], [0]) == not_a_ground(1, ground: 0)
+  expect verdict([ground, Pin.signal(800, 500, ground: 9)], []) == not_a_ground(1, ground: 9)
 }
 
 test "an unfitted ground takes a bad ground's place in the order of faults" {
-  expect verdict(faulty, [0])
-    == "contact 1 may touch before depth 0, or has a negative or overflowing depth, wipe or tolerance"
-  expect verdict(faulty, [0, 1]) == "signal 2 depends on 9, which is unfitted or isn't a ground"
-  expect verdict(faulty + [Pin.signal(0, 0, ground: 9)], [0, 1, 2])
-    == "signal 3 depends on 0, which is unfitted or isn't a ground"
+  expect verdict(faulty, [0]) == bad_length(1)
+  expect verdict(faulty, [0, 1]) == not_a_ground(2, ground: 9)
+  expect verdict(faulty + [Pin.signal(0, 0, ground: 9)], [0, 1, 2]) == not_a_ground(3, ground: 0)
   expect verdict(tight + [Pin.ground(0, 0), Pin.signal(0, 0, ground: 4)], [4])
-    == "signal 5 depends on 4, which is unfitted or isn't a ground"
+    == not_a_ground(5, ground: 4)
 }
 
 test "with every contact unfitted, there's nothing to give" {
@@ -202,8 +165,7 @@ test "contacts can be unfitted in both halves of the largest design" {
 }
 
 test "unfitted contacts count towards the limit" {
-  expect verdict(ladder(129), [63, 64, 127])
-    == "the design has 129 contacts, and the most allowed is 128"
+  expect verdict(ladder(129), [63, 64, 127]) == too_many_contacts(129)
 }
 
 test "a variant's report is the whole design's, without the unfitted signals' rows" (_run: u8) {
@@ -239,7 +201,7 @@ test "a variant is the design with its unfitted pins deleted, but for the number
     pin.contact.role = :signal(pinout.count(n => n < ground))
   }
 
-  if sweep_refusal(retyped, ContactSet {}) is some(:early_signal(fault)) {
+  if verdict(retyped) is some(:early_signal(fault)) {
     early = EarlySignal { ..fault, signal: pinout[fault.signal], ground: pinout[fault.ground] }
     expect sweep_pins(pins, unfitted) fails :early_signal(found) and found == early
     expect band(pins, unfitted) fails :early_signal(found) and found == early
