@@ -3,6 +3,7 @@ import json { Json }
 import makeorder {
   BadContactNumber, BandStep, ContactSet, Margin, Pin, Refusal, Step, band, margins, sweep_pins,
 }
+import ./answers { describe_band, too_many_contacts }
 import ./designs { largest }
 
 data Variant is Json { unfitted: ContactSet }
@@ -18,6 +19,8 @@ data Saved is Json {
 }
 
 data Row is Json { row: Margin }
+
+data Drawing is Json { pin: Pin }
 
 const pins = [Pin.ground(200, 600), Pin.signal(800, 500, ground: 0)]
 
@@ -36,6 +39,11 @@ test "a set is read from numbers in any order, with repeats" {
   expect json.decode<ContactSet>("[127,2,2]").numbers() == [2, 127]
 }
 
+test "a set's numbers are read as any Int is" {
+  expect json.decode<ContactSet>("[1.0]").numbers() == [1]
+  expect json.try_decode<ContactSet>("[1e2]") is none
+}
+
 test "a list with anything but whole numbers from 0 to 127 is rejected" {
   item = each("128", "-1", "1.5", "null", `"1"`, "true", "[1]", "18446744073709551617")
   expect json.try_decode<ContactSet>("[{item}]") is none
@@ -45,6 +53,28 @@ test "a list with anything but whole numbers from 0 to 127 is rejected" {
 test "a number that's out of range is reported with its field" {
   expect json.decode<Variant>(`{"unfitted":[5,128]}`) fails problem
     and "{problem}" == `"unfitted": must have only numbers from 0 to 127`
+}
+
+test "a rejected number is written as its field" {
+  expect ContactSet.from_numbers([3, 200]) fails bad and bad.number == 200
+  expect_written_as(BadContactNumber { number: 200 }, `{"number":200}`)
+}
+
+test "a pin is written as its contact and its tolerance" {
+  expect_written_as(
+    Drawing { pin: Pin.ground(200, 600, early: 25) },
+    `{"pin":{"contact":{"touch_depth":200,"wipe":600,"role":"ground"},"early":25,"late":0}}`,
+  )
+
+  expect_written_as(
+    Drawing { pin: Pin.signal(850, 500, ground: 0, late: 10) },
+    `{"pin":{"contact":{"touch_depth":850,"wipe":500,"role":{"signal":0}},"early":0,"late":10}}`,
+  )
+}
+
+test "a pin's missing tolerance is read as 0" {
+  text = `{"pin":{"contact":{"touch_depth":200,"wipe":600,"role":"ground"}}}`
+  expect json.decode<Drawing>(text).pin == Pin.ground(200, 600, early: 0, late: 0)
 }
 
 test "steps and rows are written as their fields" {
@@ -60,6 +90,12 @@ test "steps and rows are written as their fields" {
   )
 }
 
+test "a missing set is empty in a band's step, and is rejected in a stroke's" {
+  step = json.decode<BandStep>(`{"depth":5,"may_be_touching":[1]}`)
+  expect describe_band(step) == "5: [1], [], [], []"
+  expect json.try_decode<Step>(`{"depth":5,"touching":[1]}`) is none
+}
+
 test "a refusal is written as its kind and its fields" {
   (design, text) = each(
     (
@@ -72,6 +108,11 @@ test "a refusal is written as its kind and its fields" {
 
   expect sweep_pins(design) fails refusal and json.encode(refusal) == text
   expect sweep_pins(design) fails refusal and json.decode<Refusal>(text) == refusal
+}
+
+test "the refusal of too many contacts is written with their count" {
+  expect sweep_pins(List.filled(129, pins[0])) fails refusal and refusal == too_many_contacts(129)
+  expect_written_as(too_many_contacts(129), `{"too_many_contacts":{"count":129}}`)
 }
 
 test "a record of anything that the package takes or gives reads back the same" (saved: Saved) {

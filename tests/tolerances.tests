@@ -1,5 +1,7 @@
 import makeorder { Contact, Pin, band, sweep, sweep_pins }
-import ./answers { accepted, bad_length, early_signal, not_a_ground, too_many_contacts, verdict }
+import ./answers {
+  accepted, bad_length, describe, early_signal, not_a_ground, rows, too_many_contacts, verdict,
+}
 import ./designs {
   any_small_design, deepest_ground, every_part, lopsided, pair, smallest_margin, two_early_signals,
 }
@@ -12,6 +14,18 @@ test "a signal that's early in some part is refused, though it isn't as drawn" {
 test "a worst margin of 0 is accepted, and the stroke is the drawn one" {
   expect sweep_pins(pair(850)).insertion.map(step => step.depth) == [200, 800, 850, 1350]
   expect verdict(lopsided) == accepted
+}
+
+test "a ground with no wipe may touch together with its signal, unless it may be late" {
+  signal = Pin.signal(200, 300, ground: 0)
+  together = [Pin.ground(200, 0), signal]
+  expect verdict(together) == accepted
+  expect rows(together) == [(1, 0, 0, 0)]
+  expect sweep_pins(together).insertion.map(describe) == ["200: [0, 1], [0]", "500: [0, 1], [0, 1]"]
+
+  late = [Pin.ground(200, 0, late: 1), signal]
+  expect verdict(late) == early_signal(1, ground: 0, shortfall: 1)
+  expect rows(late) == [(1, 0, 0, -1)]
 }
 
 test "the lowest-numbered early signal is named, and not the earliest" {

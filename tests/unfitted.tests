@@ -33,6 +33,14 @@ const faulty = [
   Pin.signal(120, 30, ground: 0),
 ]
 
+// Each signal has a ground of its own, which is listed after it. Signal 1 is early.
+const two_grounds = [
+  Pin.signal(900, 200, ground: 2, early: 20, late: 30),
+  Pin.signal(400, 100, ground: 3),
+  Pin.ground(100, 700, late: 40),
+  Pin.ground(300, 300),
+]
+
 fn ladder(size: Int) -> List<Pin> {
   List.filled_by(size, n => {
     if n == 0 { Pin.ground(10, 5) } else { Pin.signal(10 * (n + 1), 5, ground: 0) }
@@ -134,6 +142,31 @@ test "an unfitted ground takes a bad ground's place in the order of faults" {
   expect verdict(faulty + [Pin.signal(0, 0, ground: 9)], [0, 1, 2]) == not_a_ground(3, ground: 0)
   expect verdict(tight + [Pin.ground(0, 0), Pin.signal(0, 0, ground: 4)], [4])
     == not_a_ground(5, ground: 4)
+}
+
+test "an early signal's ground can be left out only along with that signal" {
+  expect verdict(two_grounds, []) == early_signal(1, ground: 3, shortfall: 200)
+  expect rows(two_grounds) == [(1, 3, -200, -200), (0, 2, 100, 40)]
+  expect verdict(two_grounds, [3]) == not_a_ground(1, ground: 3)
+  expect verdict(two_grounds, [1, 3]) == accepted
+
+  unfitted = ContactSet.of([1, 3])
+  expect rows(two_grounds, unfitted) == [(0, 2, 100, 40)]
+  expect depths(two_grounds, unfitted) == [100, 800, 900, 1100]
+  expect band(two_grounds, unfitted).insertion.map(step => step.depth)
+    == [100, 140, 800, 840, 880, 930, 1080, 1130]
+}
+
+test "a variant's stroke and band can be read at any Int" {
+  (lowest, highest) = (Int.min_value(), Int.max_value())
+  stroke = sweep_pins(two_grounds, ContactSet.of([1, 3]))
+  expect describe(stroke.at(lowest)) == "{lowest}: [], []"
+  expect describe(stroke.at(highest)) == "{highest}: [0, 2], [0, 2]"
+
+  found = band(two_grounds, ContactSet.of([1, 3]))
+  expect describe_band(found.at(lowest)) == "{lowest}: [], [], [], []"
+  expect describe_band(found.at(1129)) == "1129: [0, 2], [0, 2], [0, 2], [2]"
+  expect describe_band(found.at(highest)) == "{highest}: [0, 2], [0, 2], [0, 2], [0, 2]"
 }
 
 test "with every contact unfitted, there's nothing to give" {
