@@ -2,11 +2,11 @@
 // part.
 
 import json { Json }
-import ./design { is_fitted }
 import ./fast
-import ./pins { Pin, are_well_formed, earliest_part, earliest_touch, latest_part, latest_touch }
+import ./pins { Pin, earliest_part, latest_part }
 import ./sets { ContactSet, max_contacts, no_contacts }
 import ./steps { Step, contains, has_step_at, is_right, is_sweep, sets_at }
+import ./terms { earliest_touch, is_fitted, is_well_formed, latest_touch }
 
 // A contact may be touching or wiped if it is in at least one part, and surely is if it is in all.
 pub data BandStep is Json {
@@ -22,7 +22,7 @@ pub data BandStep is Json {
 pub fn find_band_steps(pins: [Pin], unfitted: ContactSet) -> List<BandStep> {
   require pins.size <= max_contacts
   require every n, pin in pins { unfitted.has(n) or pin.has_valid_lengths() }
-  proved require are_well_formed(pins, unfitted)
+  proved require is_well_formed(pins, unfitted)
   claim is_band(pins, unfitted, result)
 
   earliest = fast.find_steps(earliest_part(pins, unfitted), unfitted)

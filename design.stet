@@ -3,6 +3,7 @@
 
 import json { Json }
 import ./sets { ContactSet, max_contacts, no_contacts }
+import ./terms { is_first_fault, is_sound, is_well_formed }
 
 // A signal names the ground that it depends on, by that ground's position in the design.
 pub type Role = ground | signal(Int)
@@ -67,8 +68,7 @@ Refusal is Shown {
 // knows what was checked, and callers don't check it again for a `require`.
 pub inline fn find_refusal(contacts: [Contact], unfitted: ContactSet = no_contacts) -> Refusal? {
   claim (result is none) == is_sound(contacts, unfitted)
-  claim if result is some(refusal) { is_true_of(contacts, unfitted, refusal) }
-  claim if result is some(refusal) { comes_first(contacts, unfitted, refusal) }
+  claim if result is some(refusal) { is_first_fault(contacts, unfitted, refusal) }
   claim (result is none or result is some(:early_signal(_))) == is_well_formed(contacts, unfitted)
   claim if result is none { contacts.size <= max_contacts }
   claim if result is none {
@@ -123,84 +123,4 @@ internal fn Contact.has_fitted_ground(self, size: Int, unfitted: ContactSet) -> 
 
 fn is_ground(contacts: [Contact], unfitted: ContactSet, number: Int) -> Bool {
   contacts.get(number) is some(contact) and contact.role is :ground and not unfitted.has(number)
-}
-
-// The rest of this file defines the terms that claims use.
-
-// A design of this size has a contact with this number, and it isn't left out.
-pub spec fn is_fitted(size: Int, unfitted: ContactSet, number: Int) -> Bool {
-  0 <= number < size and not unfitted.has(number)
-}
-
-pub spec fn lengths_fit(contact: Contact) -> Bool {
-  contact.touch_depth >= 0
-    and contact.wipe >= 0
-    and contact.touch_depth + contact.wipe <= Int.max_value()
-}
-
-pub spec fn names_a_ground(contacts: [Contact], unfitted: ContactSet, number: Int) -> Bool {
-  is_fitted(contacts.size, unfitted, number) and contacts[number].role is :ground
-}
-
-// The design makes sense, though it may still have an early signal.
-pub spec fn is_well_formed(contacts: [Contact], unfitted: ContactSet) -> Bool {
-  contacts.size <= 128
-    and (every n, contact in contacts { unfitted.has(n) or lengths_fit(contact) })
-    and every n, contact in contacts {
-      if not unfitted.has(n) and contact.role is :signal(ground) {
-        names_a_ground(contacts, unfitted, ground)
-      }
-    }
-}
-
-pub spec fn is_sound(contacts: [Contact], unfitted: ContactSet) -> Bool {
-  is_well_formed(contacts, unfitted) and every n, contact in contacts {
-    if not unfitted.has(n) and contact.role is :signal(ground) {
-      contacts[ground].touch_depth + contacts[ground].wipe <= contact.touch_depth
-    }
-  }
-}
-
-// The design really has the fault that the refusal describes.
-pub spec fn is_true_of(contacts: [Contact], unfitted: ContactSet, refusal: Refusal) -> Bool {
-  match refusal {
-    :too_many_contacts(fault) => fault.count == contacts.size and fault.count > 128
-    :bad_length(fault) =>
-      is_fitted(contacts.size, unfitted, fault.contact) and not lengths_fit(contacts[fault.contact])
-    :not_a_ground(fault) => depends_on(contacts, unfitted, fault.signal, fault.ground)
-      and not names_a_ground(contacts, unfitted, fault.ground)
-    :early_signal(fault) => depends_on(contacts, unfitted, fault.signal, fault.ground)
-      and names_a_ground(contacts, unfitted, fault.ground)
-      and fault.shortfall > 0
-      and contacts[fault.signal].touch_depth + fault.shortfall
-        == contacts[fault.ground].touch_depth + contacts[fault.ground].wipe
-  }
-}
-
-// None of the design's faults should have been reported ahead of this one.
-pub spec fn comes_first(contacts: [Contact], unfitted: ContactSet, refusal: Refusal) -> Bool {
-  every other: Refusal {
-    if is_true_of(contacts, unfitted, other) { rank(refusal) <= rank(other) }
-  }
-}
-
-// Faults are ordered by their kind, and then by their contact's number.
-pub spec fn rank(refusal: Refusal) -> (Int, Int) {
-  match refusal {
-    :too_many_contacts(_) => (0, 0)
-    :bad_length(fault) => (1, fault.contact)
-    :not_a_ground(fault) => (2, fault.signal)
-    :early_signal(fault) => (3, fault.signal)
-  }
-}
-
-pub spec fn depends_on(
-  contacts: [Contact],
-  unfitted: ContactSet,
-  signal: Int,
-  ground: Int,
-) -> Bool {
-  is_fitted(contacts.size, unfitted, signal)
-    and contacts[signal].role is :signal(named)
-    and named == ground
 }

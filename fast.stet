@@ -1,10 +1,11 @@
 // The sweep that jumps from one change to the next, so its time doesn't depend on the stroke's
 // length.
 
-import ./design { Contact, is_fitted, is_well_formed }
+import ./design { Contact }
 import ./plain
 import ./sets { ContactSet, max_contacts, no_contacts }
 import ./steps { Step, changes_at, goes_deeper, has_step_at, is_right, is_sweep, only_one_is_right }
+import ./terms { is_fitted, is_well_formed }
 
 // Contacts that begin to touch, and contacts that finish wiping, at one depth.
 type Change { depth: Int, touching: ContactSet = no_contacts, wiped: ContactSet = no_contacts }

@@ -10,10 +10,11 @@ must terminate
 import ./bands { band_goes_deeper, band_is_nested, is_band }
 import ./design
 import ./fast
-import ./pins { are_sound, are_well_formed, drawn_part, find_pin_refusal, is_first_fault }
+import ./pins { drawn_part, find_pin_refusal }
 import ./report
 import ./sets { no_contacts }
 import ./steps { are_nested, goes_deeper, is_sweep, sets_at }
+import ./terms { is_first_fault, is_sound, is_well_formed }
 
 pub const max_contacts = sets.max_contacts
 
@@ -41,9 +42,8 @@ pub type Stroke { pub readonly insertion: List<Step> }
 
 // Sweeps a design's stroke. A contact's number is its position in the list.
 pub fn sweep(contacts: [Contact]) -> Stroke fails Refusal {
-  claim succeeds == design.is_sound(contacts, no_contacts)
-  claim if fails refusal { design.is_true_of(contacts, no_contacts, refusal) }
-  claim if fails refusal { design.comes_first(contacts, no_contacts, refusal) }
+  claim succeeds == is_sound(contacts, no_contacts)
+  claim if fails refusal { is_first_fault(contacts, no_contacts, refusal) }
   claim if succeeds { is_sweep(contacts, no_contacts, result.insertion) }
   claim terminates
 
@@ -55,7 +55,7 @@ pub fn sweep(contacts: [Contact]) -> Stroke fails Refusal {
 // the stroke is the one that's drawn. Unfitted contacts are left out, and the rest keep their
 // numbers.
 pub fn sweep_pins(pins: [Pin], unfitted: ContactSet = no_contacts) -> Stroke fails Refusal {
-  claim succeeds == are_sound(pins, unfitted)
+  claim succeeds == is_sound(pins, unfitted)
   claim if fails refusal { is_first_fault(pins, unfitted, refusal) }
   claim if succeeds {
     is_sweep(pins.map(pin => pin.contact), unfitted, result.insertion)
@@ -85,7 +85,7 @@ pub fn Stroke.at(self, depth: Int) -> Step {
 // Returns a row for each fitted signal, from the smallest worst margin up, with ties by signal
 // number. Early signals aren't refused here, so that they can all be mended in one pass.
 pub fn margins(pins: [Pin], unfitted: ContactSet = no_contacts) -> List<Margin> fails Refusal {
-  claim succeeds == are_well_formed(pins, unfitted)
+  claim succeeds == is_well_formed(pins, unfitted)
   claim if fails refusal { is_first_fault(pins, unfitted, refusal) }
   claim if succeeds { report.is_report(pins, unfitted, result) }
 
@@ -103,7 +103,7 @@ pub type Band { pub readonly insertion: List<BandStep> }
 
 // Works out a design's band. It's refused just when, and as, `sweep_pins` is.
 pub fn band(pins: [Pin], unfitted: ContactSet = no_contacts) -> Band fails Refusal {
-  claim succeeds == are_sound(pins, unfitted)
+  claim succeeds == is_sound(pins, unfitted)
   claim if fails refusal { is_first_fault(pins, unfitted, refusal) }
   claim if succeeds { is_band(pins, unfitted, result.insertion) }
 

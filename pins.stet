@@ -2,10 +2,9 @@
 // made from it is unsafe. A part is a list of Contacts, each at the depth where it really touches.
 // An unfitted pin's lengths aren't checked, so it stays in a part as it's drawn, to keep its place.
 
-import ./design {
-  BadLength, Contact, Refusal, TooManyContacts, is_fitted, is_sound, is_well_formed, rank,
-}
+import ./design { BadLength, Contact, Refusal, TooManyContacts }
 import ./sets { ContactSet, max_contacts }
+import ./terms { is_first_fault, is_part, is_sound, is_well_formed }
 
 // A contact as it's drawn, which in a part may touch up to `early` micrometres sooner, or up to
 // `late` later. These aren't fields of Contact, since callers' patterns list all of its fields.
@@ -28,9 +27,9 @@ pub fn Pin.signal(touch_depth: Int, wipe: Int, ground: Int, early: Int = 0, late
 // Returns why the design can't be used, or none if every part is sound. It's inline for the
 // same reason as design.find_refusal.
 pub inline fn find_pin_refusal(pins: [Pin], unfitted: ContactSet) -> Refusal? {
-  claim (result is none) == are_sound(pins, unfitted)
+  claim (result is none) == is_sound(pins, unfitted)
   claim if result is some(refusal) { is_first_fault(pins, unfitted, refusal) }
-  claim (result is none or result is some(:early_signal(_))) == are_well_formed(pins, unfitted)
+  claim (result is none or result is some(:early_signal(_))) == is_well_formed(pins, unfitted)
   claim if result is none or result is some(:early_signal(_)) { pins.size <= max_contacts }
   claim if result is none or result is some(:early_signal(_)) {
     every n, pin in pins { unfitted.has(n) or pin.has_valid_lengths() }
@@ -53,7 +52,7 @@ pub inline fn find_pin_refusal(pins: [Pin], unfitted: ContactSet) -> Refusal? {
   }
 
   part = worst_part(pins, unfitted)
-  prove is_well_formed(part, unfitted) == are_well_formed(pins, unfitted)
+  prove is_well_formed(part, unfitted) == is_well_formed(pins, unfitted)
   design.find_refusal(part, unfitted)
 }
 
@@ -115,84 +114,4 @@ internal fn Pin.has_valid_lengths(self) -> Bool {
   @contact.has_valid_lengths()
     and 0 <= @early <= @contact.touch_depth
     and 0 <= @late <= Int.max_value() - @contact.wiped_depth()
-}
-
-// The rest of this file defines the terms that claims use.
-
-pub spec fn earliest_touch(pin: Pin) -> Int { pin.contact.touch_depth - pin.early }
-
-pub spec fn latest_touch(pin: Pin) -> Int { pin.contact.touch_depth + pin.late }
-
-// The part is one that can be made from the design.
-pub spec fn is_part(pins: [Pin], unfitted: ContactSet, part: [Contact]) -> Bool {
-  part.size == pins.size and every n, pin in pins {
-    if not unfitted.has(n) {
-      earliest_touch(pin) <= part[n].touch_depth <= latest_touch(pin)
-        and part[n].wipe == pin.contact.wipe
-        and part[n].role == pin.contact.role
-    }
-  }
-}
-
-pub spec fn worst_margin(signal: Pin, ground: Pin) -> Int {
-  earliest_touch(signal) - (latest_touch(ground) + ground.contact.wipe)
-}
-
-spec fn tolerances_fit(pin: Pin) -> Bool {
-  pin.early >= 0
-    and pin.late >= 0
-    and pin.contact.wipe >= 0
-    and earliest_touch(pin) >= 0
-    and latest_touch(pin) + pin.contact.wipe <= Int.max_value()
-}
-
-spec fn has_ground(pins: [Pin], unfitted: ContactSet, number: Int) -> Bool {
-  is_fitted(pins.size, unfitted, number) and pins[number].contact.role is :ground
-}
-
-pub spec fn has_signal(pins: [Pin], unfitted: ContactSet, signal: Int, ground: Int) -> Bool {
-  is_fitted(pins.size, unfitted, signal)
-    and pins[signal].contact.role is :signal(named)
-    and named == ground
-}
-
-// The design has no fault, except perhaps an early signal.
-pub spec fn are_well_formed(pins: [Pin], unfitted: ContactSet) -> Bool {
-  pins.size <= 128
-    and (every n, pin in pins { unfitted.has(n) or tolerances_fit(pin) })
-    and every n, pin in pins {
-      if not unfitted.has(n) and pin.contact.role is :signal(ground) {
-        has_ground(pins, unfitted, ground)
-      }
-    }
-}
-
-pub spec fn are_sound(pins: [Pin], unfitted: ContactSet) -> Bool {
-  are_well_formed(pins, unfitted) and every n, pin in pins {
-    if not unfitted.has(n) and pin.contact.role is :signal(ground) {
-      worst_margin(pin, pins[ground]) >= 0
-    }
-  }
-}
-
-// The design really has the fault that the refusal describes.
-spec fn has_fault(pins: [Pin], unfitted: ContactSet, refusal: Refusal) -> Bool {
-  match refusal {
-    :too_many_contacts(fault) => fault.count == pins.size and fault.count > 128
-    :bad_length(fault) =>
-      is_fitted(pins.size, unfitted, fault.contact) and not tolerances_fit(pins[fault.contact])
-    :not_a_ground(fault) => has_signal(pins, unfitted, fault.signal, fault.ground)
-      and not has_ground(pins, unfitted, fault.ground)
-    :early_signal(fault) => has_signal(pins, unfitted, fault.signal, fault.ground)
-      and has_ground(pins, unfitted, fault.ground)
-      and fault.shortfall > 0
-      and fault.shortfall == -worst_margin(pins[fault.signal], pins[fault.ground])
-  }
-}
-
-// The design has this fault, and none that should have been reported ahead of it.
-pub spec fn is_first_fault(pins: [Pin], unfitted: ContactSet, refusal: Refusal) -> Bool {
-  has_fault(pins, unfitted, refusal) and every other: Refusal {
-    if has_fault(pins, unfitted, other) { rank(refusal) <= rank(other) }
-  }
 }

@@ -1,8 +1,9 @@
 // The slow and obvious sweep, which checks every contact at every micrometre of the stroke.
 
-import ./design { Contact, is_well_formed }
+import ./design { Contact }
 import ./sets { ContactSet, no_contacts, same_members_are_equal }
 import ./steps { Step, changes_at, is_right }
+import ./terms { is_well_formed }
 
 pub fn find_steps(contacts: [Contact], unfitted: ContactSet) -> List<Step> {
   proved require is_well_formed(contacts, unfitted)

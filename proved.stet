@@ -3,13 +3,14 @@
 
 import json { Json }
 import ./bands { BandStep, band_loses_nothing, has_right_sets, wiped_are_touching }
-import ./design { Contact, Refusal, is_sound }
+import ./design { Contact, Refusal }
 import ./makeorder { band, margins, sweep, sweep_pins }
-import ./pins { Pin, are_sound, are_well_formed, earliest_part, is_part, latest_part, worst_part }
+import ./pins { Pin, earliest_part, latest_part, worst_part }
 import ./plain
 import ./report { Margin, margin_between }
 import ./sets { ContactSet, no_contacts }
 import ./steps { Step, contains, is_right, is_touching, is_wiped, loses_nothing }
+import ./terms { is_part, is_sound, is_well_formed }
 
 // Wiped contacts are touching, and each signal that's touching has its ground, already wiped.
 spec fn is_safe(contacts: [Contact], step: Step) -> Bool {
@@ -111,7 +112,7 @@ pub fn is_exposed_as_reported(contacts: [Contact], depth: Int) -> Bool {
 // signal.
 pub fn check_tolerances(pins: [Pin], unfitted: ContactSet) {
   claim succeeds
-    == (are_well_formed(pins, unfitted) and every part: List<Contact> {
+    == (is_well_formed(pins, unfitted) and every part: List<Contact> {
       if is_part(pins, unfitted, part) { is_sound(part, unfitted) }
     })
 
@@ -120,7 +121,7 @@ pub fn check_tolerances(pins: [Pin], unfitted: ContactSet) {
     is_smallest_margin(pins, unfitted, fault.signal, fault.ground, -fault.shortfall)
   }
 
-  proof if are_well_formed(pins, unfitted) {
+  proof if is_well_formed(pins, unfitted) {
     prove is_part(pins, unfitted, worst_part(pins, unfitted))
   }
 
@@ -146,7 +147,7 @@ spec fn is_smallest_margin(
 }
 
 pub fn report_margins(pins: [Pin], unfitted: ContactSet) -> List<Margin> {
-  claim succeeds == are_well_formed(pins, unfitted)
+  claim succeeds == is_well_formed(pins, unfitted)
   claim if succeeds {
     every row in result {
       is_smallest_margin(pins, unfitted, row.signal, row.ground, row.worst)
@@ -164,7 +165,7 @@ pub fn report_margins(pins: [Pin], unfitted: ContactSet) -> List<Margin> {
 
 // Tolerances don't change an accepted design's stroke, so all that's proved of `sweep` holds of it.
 pub fn is_stroke_as_drawn(pins: [Pin]) -> Bool {
-  claim succeeds == are_sound(pins, no_contacts)
+  claim succeeds == is_sound(pins, no_contacts)
   claim if succeeds { result }
 
   sweep_pins(pins).insertion == sweep(pins.map(pin => pin.contact)).insertion
@@ -184,7 +185,7 @@ spec fn follows_drawing(pins: [Pin], unfitted: ContactSet, step: Step) -> Bool {
 }
 
 pub fn insert_variant(pins: [Pin], unfitted: ContactSet) -> List<Step> {
-  claim succeeds == are_sound(pins, unfitted)
+  claim succeeds == is_sound(pins, unfitted)
   claim if succeeds {
     every step in result { follows_drawing(pins, unfitted, step) }
   }
@@ -198,7 +199,7 @@ pub fn insert_variant(pins: [Pin], unfitted: ContactSet) -> List<Step> {
 }
 
 pub fn look_up_variant(pins: [Pin], unfitted: ContactSet, depth: Int) -> Step {
-  claim succeeds == are_sound(pins, unfitted)
+  claim succeeds == is_sound(pins, unfitted)
   claim if succeeds {
     result.depth == depth and follows_drawing(pins, unfitted, result)
   }
@@ -211,7 +212,7 @@ pub fn look_up_variant(pins: [Pin], unfitted: ContactSet, depth: Int) -> Step {
 // The stroke has a step at a depth exactly when one of its sets was different 1 µm shallower.
 pub fn variant_has_steps_just_at_changes(pins: [Pin], unfitted: ContactSet, depth: Int) -> Bool {
   require depth > Int.min_value()
-  claim succeeds == are_sound(pins, unfitted)
+  claim succeeds == is_sound(pins, unfitted)
   claim if succeeds { result }
 
   stroke = sweep_pins(pins, unfitted)
@@ -270,7 +271,7 @@ spec fn leaves_out(unfitted: ContactSet, step: BandStep) -> Bool {
 }
 
 proof fn right_sets_match_every_part(pins: [Pin], unfitted: ContactSet, step: BandStep) {
-  require are_well_formed(pins, unfitted), has_right_sets(pins, unfitted, step)
+  require is_well_formed(pins, unfitted), has_right_sets(pins, unfitted, step)
   claim matches_every_part(pins, unfitted, step)
 
   prove is_part(pins, unfitted, earliest_part(pins, unfitted))
@@ -278,7 +279,7 @@ proof fn right_sets_match_every_part(pins: [Pin], unfitted: ContactSet, step: Ba
 }
 
 pub fn insert_band(pins: [Pin], unfitted: ContactSet) -> List<BandStep> {
-  claim succeeds == are_sound(pins, unfitted)
+  claim succeeds == is_sound(pins, unfitted)
   claim if succeeds {
     every step in result {
       matches_every_part(pins, unfitted, step) and is_surely_safe(pins, step)
@@ -305,7 +306,7 @@ pub fn insert_band(pins: [Pin], unfitted: ContactSet) -> List<BandStep> {
 }
 
 pub fn look_up_band(pins: [Pin], unfitted: ContactSet, depth: Int) -> BandStep {
-  claim succeeds == are_sound(pins, unfitted)
+  claim succeeds == is_sound(pins, unfitted)
   claim if succeeds {
     result.depth == depth and has_right_sets(pins, unfitted, result)
   }
@@ -328,7 +329,7 @@ pub fn push_band_deeper(
   to: Int,
 ) -> (BandStep, BandStep) {
   require from <= to
-  claim succeeds == are_sound(pins, unfitted)
+  claim succeeds == is_sound(pins, unfitted)
   claim if succeeds { band_loses_nothing(result.0, result.1) }
 
   (look_up_band(pins, unfitted, from), look_up_band(pins, unfitted, to))
@@ -337,7 +338,7 @@ pub fn push_band_deeper(
 // The band has a step at a depth exactly when one of its sets was different 1 µm shallower.
 pub fn has_steps_just_at_changes(pins: [Pin], unfitted: ContactSet, depth: Int) -> Bool {
   require depth > Int.min_value()
-  claim succeeds == are_sound(pins, unfitted)
+  claim succeeds == is_sound(pins, unfitted)
   claim if succeeds { result }
 
   steps = band(pins, unfitted).insertion

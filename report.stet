@@ -1,8 +1,9 @@
 // The margin report, which says how close each signal comes to being early.
 
-import ./design { Contact, is_fitted }
-import ./pins { Pin, has_signal, worst_margin }
+import ./design { Contact }
+import ./pins { Pin }
 import ./sets { ContactSet }
+import ./terms { depends_on, is_fitted, worst_margin }
 
 // How far past the depth where its ground finishes wiping a signal touches: as it's drawn, and in
 // the part where that's smallest. A negative margin means that the signal is early.
@@ -69,7 +70,7 @@ pub spec fn is_report(pins: [Pin], unfitted: ContactSet, rows: [Margin]) -> Bool
 }
 
 spec fn is_right_row(pins: [Pin], unfitted: ContactSet, row: Margin) -> Bool {
-  has_signal(pins, unfitted, row.signal, row.ground)
+  depends_on(pins, unfitted, row.signal, row.ground)
     and is_fitted(pins.size, unfitted, row.ground)
     and row.drawn == margin_between(pins[row.signal].contact, pins[row.ground].contact)
     and row.worst == worst_margin(pins[row.signal], pins[row.ground])

@@ -1,8 +1,9 @@
 // What a sweep reports, and what it means for that to be right.
 
 import json { Json }
-import ./design { Contact, is_fitted }
+import ./design { Contact }
 import ./sets { ContactSet, max_contacts, no_contacts, same_members_are_equal }
+import ./terms { is_fitted }
 
 // The contacts that are touching, and those that are fully wiped, at one depth.
 pub data Step is Json { depth: Int, touching: ContactSet, wiped: ContactSet }
