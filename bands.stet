@@ -3,7 +3,7 @@
 
 import json { Json }
 import ./fast
-import ./pins { Pin, earliest_part, latest_part }
+import ./pins { Pin, extreme_part }
 import ./sets { ContactSet, max_contacts, no_contacts }
 import ./steps { Step, contains, has_step_at, is_right, is_sweep, sets_at }
 import ./terms { earliest_touch, is_fitted, is_well_formed, latest_touch }
@@ -20,13 +20,14 @@ pub data BandStep is Json {
 // What may be mated is what's mated in the earliest part, and what surely is, is what's mated in
 // the latest. So the band is the sweeps of those two, side by side.
 pub fn find_band_steps(pins: [Pin], unfitted: ContactSet) -> List<BandStep> {
+  // These are spelled out for speed. design.find_refusal says why.
   require pins.size <= max_contacts
   require every n, pin in pins { unfitted.has(n) or pin.has_valid_lengths() }
   proved require is_well_formed(pins, unfitted)
   claim is_band(pins, unfitted, result)
 
-  earliest = fast.find_steps(earliest_part(pins, unfitted), unfitted)
-  latest = fast.find_steps(latest_part(pins, unfitted), unfitted)
+  earliest = fast.find_steps(extreme_part(pins, unfitted, is_late: _ => false), unfitted)
+  latest = fast.find_steps(extreme_part(pins, unfitted, is_late: _ => true), unfitted)
   depths = depths_of_either(earliest, latest)
   steps = depths.map(depth => combine(earliest, latest, depth))
 

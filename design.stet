@@ -67,15 +67,24 @@ Refusal is Shown {
 // Returns why the design can't be used, or none if it's sound. It's inline so that the compiler
 // knows what was checked, and callers don't check it again for a `require`.
 pub inline fn find_refusal(contacts: [Contact], unfitted: ContactSet = no_contacts) -> Refusal? {
+  // An early signal is the last fault that's looked for. So a design that has no other fault has
+  // good lengths and grounds, and its margins can be worked out.
+  spec has_margins = result is none or result is some(:early_signal(_))
+
   claim (result is none) == is_sound(contacts, unfitted)
   claim if result is some(refusal) { is_first_fault(contacts, unfitted, refusal) }
-  claim (result is none or result is some(:early_signal(_))) == is_well_formed(contacts, unfitted)
+  claim has_margins == is_well_formed(contacts, unfitted)
+
+  // The claims below meet the `require` lines of the code that runs after this check. Those lines
+  // can't be `proved require`, since a caller under `must not panic` couldn't use that to rule out
+  // a guard. Each spells out its `every`, as these do, because the compiler can't see one that's
+  // inside a function, and would go through the whole design again on each call.
   claim if result is none { contacts.size <= max_contacts }
   claim if result is none {
     every n, contact in contacts { unfitted.has(n) or contact.has_valid_lengths() }
   }
 
-  claim if result is none or result is some(:early_signal(_)) {
+  claim if has_margins {
     every n, contact in contacts {
       unfitted.has(n) or contact.has_fitted_ground(contacts.size, unfitted)
     }
@@ -110,8 +119,7 @@ pub inline fn find_refusal(contacts: [Contact], unfitted: ContactSet = no_contac
   none
 }
 
-// A `require` about a whole design has to spell out its `every`. The compiler can't see one that's
-// inside a function, and would go through the design again on each call.
+// Neither length is negative, and the depth at which the contact is wiped fits in an Int.
 internal fn Contact.has_valid_lengths(self) -> Bool {
   @touch_depth >= 0 and 0 <= @wipe <= Int.max_value() - @touch_depth
 }

@@ -15,6 +15,7 @@ const hash_bits = 6
 // For each hash of a depth, the position of the latest change that has it. This is only a guess.
 type Recent = [u8; 1 << hash_bits]
 
+// Each `require` in this file is spelled out for speed. design.find_refusal says why.
 pub fn find_steps(contacts: [Contact], unfitted: ContactSet) -> List<Step> {
   require contacts.size <= max_contacts
   require every n, contact in contacts { unfitted.has(n) or contact.has_valid_lengths() }

@@ -10,7 +10,7 @@ must terminate
 import ./bands { band_goes_deeper, band_is_nested, is_band }
 import ./design
 import ./fast
-import ./pins { drawn_part, find_pin_refusal }
+import ./pins { find_pin_refusal }
 import ./report
 import ./sets { no_contacts }
 import ./steps { are_nested, goes_deeper, is_sweep, sets_at }
@@ -62,7 +62,7 @@ pub fn sweep_pins(pins: [Pin], unfitted: ContactSet = no_contacts) -> Stroke fai
   }
 
   if find_pin_refusal(pins, unfitted) is some(refusal) { fail refusal }
-  Stroke { insertion: fast.find_steps(drawn_part(pins, unfitted), unfitted) }
+  Stroke { insertion: fast.find_steps(pins.map(pin => pin.contact), unfitted) }
 }
 
 // Returns the same steps, deepest first. Each gives the sets at its depth, which is the last one

@@ -27,15 +27,20 @@ pub fn Pin.signal(touch_depth: Int, wipe: Int, ground: Int, early: Int = 0, late
 // Returns why the design can't be used, or none if every part is sound. It's inline for the
 // same reason as design.find_refusal.
 pub inline fn find_pin_refusal(pins: [Pin], unfitted: ContactSet) -> Refusal? {
+  // The design has no fault but perhaps an early signal, so its margins can be worked out.
+  spec has_margins = result is none or result is some(:early_signal(_))
+
   claim (result is none) == is_sound(pins, unfitted)
   claim if result is some(refusal) { is_first_fault(pins, unfitted, refusal) }
-  claim (result is none or result is some(:early_signal(_))) == is_well_formed(pins, unfitted)
-  claim if result is none or result is some(:early_signal(_)) { pins.size <= max_contacts }
-  claim if result is none or result is some(:early_signal(_)) {
+  claim has_margins == is_well_formed(pins, unfitted)
+
+  // These are spelled out for speed, here and in each `require`. design.find_refusal says why.
+  claim if has_margins { pins.size <= max_contacts }
+  claim if has_margins {
     every n, pin in pins { unfitted.has(n) or pin.has_valid_lengths() }
   }
 
-  claim if result is none or result is some(:early_signal(_)) {
+  claim if has_margins {
     every n, pin in pins {
       unfitted.has(n) or pin.contact.has_fitted_ground(pins.size, unfitted)
     }
@@ -51,52 +56,31 @@ pub inline fn find_pin_refusal(pins: [Pin], unfitted: ContactSet) -> Refusal? {
     }
   }
 
-  part = worst_part(pins, unfitted)
-  prove is_well_formed(part, unfitted) == is_well_formed(pins, unfitted)
-  design.find_refusal(part, unfitted)
+  worst_part = extreme_part(pins, unfitted, is_late_in_worst_part)
+  prove is_well_formed(worst_part, unfitted) == is_well_formed(pins, unfitted)
+  design.find_refusal(worst_part, unfitted)
 }
 
-pub fn drawn_part(pins: [Pin], unfitted: ContactSet) -> List<Contact> {
-  require every n, pin in pins { unfitted.has(n) or pin.has_valid_lengths() }
-  claim result.size == pins.size
-  claim every n, contact in result { unfitted.has(n) or contact.has_valid_lengths() }
-  claim is_part(pins, unfitted, result)
-
-  pins.map(pin => pin.contact)
-}
-
-pub fn earliest_part(pins: [Pin], unfitted: ContactSet) -> List<Contact> {
-  require every n, pin in pins { unfitted.has(n) or pin.has_valid_lengths() }
-  claim result.size == pins.size
-  claim every n, contact in result { unfitted.has(n) or contact.has_valid_lengths() }
-  claim is_part(pins, unfitted, result)
-
-  List.filled_by(pins.size, n => if unfitted.has(n) { pins[n].contact } else { pins[n].earliest() })
-}
-
-pub fn latest_part(pins: [Pin], unfitted: ContactSet) -> List<Contact> {
-  require every n, pin in pins { unfitted.has(n) or pin.has_valid_lengths() }
-  claim result.size == pins.size
-  claim every n, contact in result { unfitted.has(n) or contact.has_valid_lengths() }
-  claim is_part(pins, unfitted, result)
-
-  List.filled_by(pins.size, n => if unfitted.has(n) { pins[n].contact } else { pins[n].latest() })
-}
-
-// Every ground is as late as it can be, and every signal as early. No contact is both, so this one
-// part has the worst margin of every signal.
-pub fn worst_part(pins: [Pin], unfitted: ContactSet) -> List<Contact> {
+// Makes the part in which the chosen pins are as late as they can be, and the rest as early.
+pub fn extreme_part(
+  pins: [Pin],
+  unfitted: ContactSet,
+  is_late: pure fn(Pin) -> Bool,
+) -> List<Contact> {
   require every n, pin in pins { unfitted.has(n) or pin.has_valid_lengths() }
   claim result.size == pins.size
   claim every n, contact in result { unfitted.has(n) or contact.has_valid_lengths() }
   claim is_part(pins, unfitted, result)
 
   List.filled_by(pins.size, n => {
-    pin = pins[n]
-    if unfitted.has(n) { return pin.contact }
-    if pin.contact.role is :ground { pin.latest() } else { pin.earliest() }
+    if unfitted.has(n) { return pins[n].contact }
+    if is_late(pins[n]) { pins[n].latest() } else { pins[n].earliest() }
   })
 }
+
+// In the worst part, every ground is late and every signal is early. No contact is both, so that
+// one part has the worst margin of every signal.
+pub fn is_late_in_worst_part(pin: Pin) -> Bool { pin.contact.role is :ground }
 
 internal fn Pin.earliest(self) -> Contact {
   require @has_valid_lengths()
@@ -110,6 +94,8 @@ internal fn Pin.latest(self) -> Contact {
   Contact { ..@contact, touch_depth: @contact.touch_depth + @late }
 }
 
+// No length is negative, and the pin touches and is wiped between 0 and the largest Int in any
+// part.
 internal fn Pin.has_valid_lengths(self) -> Bool {
   @contact.has_valid_lengths()
     and 0 <= @early <= @contact.touch_depth

@@ -5,7 +5,7 @@ import json { Json }
 import ./bands { BandStep, band_loses_nothing, has_right_sets, wiped_are_touching }
 import ./design { Contact, Refusal }
 import ./makeorder { band, margins, sweep, sweep_pins }
-import ./pins { Pin, earliest_part, latest_part, worst_part }
+import ./pins { Pin, extreme_part, is_late_in_worst_part }
 import ./plain
 import ./report { Margin, margin_between }
 import ./sets { ContactSet, no_contacts }
@@ -122,7 +122,7 @@ pub fn check_tolerances(pins: [Pin], unfitted: ContactSet) {
   }
 
   proof if is_well_formed(pins, unfitted) {
-    prove is_part(pins, unfitted, worst_part(pins, unfitted))
+    prove is_part(pins, unfitted, extreme_part(pins, unfitted, is_late_in_worst_part))
   }
 
   _ = sweep_pins(pins, unfitted)
@@ -274,8 +274,8 @@ proof fn right_sets_match_every_part(pins: [Pin], unfitted: ContactSet, step: Ba
   require is_well_formed(pins, unfitted), has_right_sets(pins, unfitted, step)
   claim matches_every_part(pins, unfitted, step)
 
-  prove is_part(pins, unfitted, earliest_part(pins, unfitted))
-    and is_part(pins, unfitted, latest_part(pins, unfitted))
+  prove is_part(pins, unfitted, extreme_part(pins, unfitted, is_late: _ => false))
+    and is_part(pins, unfitted, extreme_part(pins, unfitted, is_late: _ => true))
 }
 
 pub fn insert_band(pins: [Pin], unfitted: ContactSet) -> List<BandStep> {

@@ -10,6 +10,7 @@ import ./terms { depends_on, is_fitted, worst_margin }
 pub data Margin { signal: Int, ground: Int, drawn: Int, worst: Int }
 
 pub fn list_margins(pins: [Pin], unfitted: ContactSet) -> List<Margin> {
+  // These are spelled out for speed. design.find_refusal says why.
   require every n, pin in pins { unfitted.has(n) or pin.has_valid_lengths() }
   require every n, pin in pins {
     unfitted.has(n) or pin.contact.has_fitted_ground(pins.size, unfitted)
