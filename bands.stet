@@ -5,16 +5,26 @@ import json { Json }
 import ./fast
 import ./pins { Pin, extreme_part }
 import ./sets { ContactSet, max_contacts, no_contacts }
-import ./steps { Step, contains, has_step_at, is_right, is_sweep, sets_at }
+import ./steps {
+  AtDepth, Step, contains, goes_deeper, has_step_at, is_right, is_sweep, last_reached, sets_at,
+}
 import ./terms { earliest_touch, is_fitted, is_well_formed, latest_touch }
 
 // A contact may be touching or wiped if it is in at least one part, and surely is if it is in all.
+// The defaults decide how JSON is read: a set that's missing is empty. Callers may rely on that, or
+// leave a set out of a step that they build, so keep them, though a stroke's Step has none.
 pub data BandStep is Json {
   depth: Int,
   may_be_touching: ContactSet = no_contacts,
   surely_touching: ContactSet = no_contacts,
   may_be_wiped: ContactSet = no_contacts,
   surely_wiped: ContactSet = no_contacts,
+}
+
+// Looks up any depth in a band's steps.
+pub fn band_sets_at(steps: [BandStep], depth: Int) -> BandStep {
+  step = last_reached(steps, depth, step => step.depth) else return BandStep { depth }
+  BandStep { ..step, depth }
 }
 
 // What may be mated is what's mated in the earliest part, and what surely is, is what's mated in
@@ -35,7 +45,7 @@ pub fn find_band_steps(pins: [Pin], unfitted: ContactSet) -> List<BandStep> {
   proof {
     prove every step in steps { has_right_sets(pins, unfitted, step) }
     prove every depth in depths { band_changes_at(pins, unfitted, depth) }
-    prove every depth in depths { band_has_step_at(steps, depth) }
+    prove every depth in depths { has_step_at(steps, depth) }
     prove every n, pin in pins {
       unfitted.has(n) or depths.has(earliest_touch(pin)) and depths.has(earliest_wiped(pin))
     }
@@ -75,6 +85,10 @@ fn combine(earliest: [Step], latest: [Step], depth: Int) -> BandStep {
 
 // The rest of this file defines the terms that claims use.
 
+pub BandStep is AtDepth {
+  fn step_depth(self) -> Int { @depth }
+}
+
 // The step's four sets have just the contacts that they should at its depth.
 pub spec fn has_right_sets(pins: [Pin], unfitted: ContactSet, step: BandStep) -> Bool {
   every n in 0..max_contacts {
@@ -104,28 +118,18 @@ spec fn band_changes_at(pins: [Pin], unfitted: ContactSet, depth: Int) -> Bool {
   }
 }
 
-spec fn band_has_step_at(steps: [BandStep], depth: Int) -> Bool {
-  any step in steps { step.depth == depth }
-}
-
-pub spec fn band_goes_deeper(steps: [BandStep]) -> Bool {
-  every j in 0..steps.size {
-    every i in 0..j { steps[i].depth < steps[j].depth }
-  }
-}
-
 // There's one step, with the right sets, for each depth at which something changes, and no other.
 pub spec fn is_band(pins: [Pin], unfitted: ContactSet, steps: [BandStep]) -> Bool {
-  band_goes_deeper(steps)
+  goes_deeper(steps)
     and (every step in steps {
       has_right_sets(pins, unfitted, step) and band_changes_at(pins, unfitted, step.depth)
     })
     and every n, pin in pins {
       if not unfitted.has(n) {
-        band_has_step_at(steps, earliest_touch(pin))
-          and band_has_step_at(steps, latest_touch(pin))
-          and band_has_step_at(steps, earliest_wiped(pin))
-          and band_has_step_at(steps, latest_wiped(pin))
+        has_step_at(steps, earliest_touch(pin))
+          and has_step_at(steps, latest_touch(pin))
+          and has_step_at(steps, earliest_wiped(pin))
+          and has_step_at(steps, latest_wiped(pin))
       }
     }
 }

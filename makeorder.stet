@@ -7,7 +7,7 @@ pub module
 must not panic
 must terminate
 
-import ./bands { band_goes_deeper, band_is_nested, is_band }
+import ./bands { band_is_nested, band_sets_at, is_band }
 import ./design
 import ./fast
 import ./pins { find_pin_refusal }
@@ -99,7 +99,7 @@ pub fn margins(pins: [Pin], unfitted: ContactSet = no_contacts) -> List<Margin> 
 // The tolerance band of a design that was accepted. It has a step for each depth at which any of
 // the four sets changes, shallowest first, so the last is how deep the plug must be able to go.
 pub type Band { pub readonly insertion: List<BandStep> }
-  claim band_goes_deeper(@insertion) and band_is_nested(@insertion)
+  claim goes_deeper(@insertion) and band_is_nested(@insertion)
 
 // Works out a design's band. It's refused just when, and as, `sweep_pins` is.
 pub fn band(pins: [Pin], unfitted: ContactSet = no_contacts) -> Band fails Refusal {
@@ -120,8 +120,4 @@ pub fn Band.withdrawal(self) -> List<BandStep> {
 }
 
 // Returns the four sets at any depth, whether or not they change there.
-pub fn Band.at(self, depth: Int) -> BandStep {
-  passed = @insertion.partition_point(step => step.depth <= depth)
-  if passed == 0 { return BandStep { depth } }
-  BandStep { ..@insertion[passed - 1], depth }
-}
+pub fn Band.at(self, depth: Int) -> BandStep { band_sets_at(@insertion, depth) }

@@ -1,12 +1,20 @@
-// What a sweep reports, and what it means for that to be right.
+// What a sweep reports, and what it means for that to be right. The band shares the search and the
+// terms that look only at a step's depth.
 
 import json { Json }
 import ./design { Contact }
 import ./sets { ContactSet, max_contacts, no_contacts, same_members_are_equal }
 import ./terms { is_fitted }
 
-// The contacts that are touching, and those that are fully wiped, at one depth.
+// The contacts that are touching, and those that are fully wiped, at one depth. Unlike a
+// BandStep's, these sets have no defaults, so JSON that lacks one is rejected.
 pub data Step is Json { depth: Int, touching: ContactSet, wiped: ContactSet }
+
+// Returns the step whose sets hold at this depth, or none if the plug hasn't reached the first.
+pub inline fn last_reached<S: Plain>(steps: [S], depth: Int, depth_of: fn(S) -> Int) -> S? {
+  passed = steps.partition_point(step => depth_of(step) <= depth)
+  if passed == 0 { none } else { steps[passed - 1] }
+}
 
 // Looks up any depth in a sweep's steps.
 pub fn sets_at(steps: [Step], depth: Int) -> Step {
@@ -17,13 +25,12 @@ pub fn sets_at(steps: [Step], depth: Int) -> Step {
     }
   }
 
-  passed = steps.partition_point(step => step.depth <= depth)
-  if passed == 0 {
-    return Step { depth, touching: no_contacts, wiped: no_contacts }
-  }
-
-  Step { ..steps[passed - 1], depth }
+  step = last_reached(steps, depth, step => step.depth)
+    else return Step { depth, touching: no_contacts, wiped: no_contacts }
+  Step { ..step, depth }
 }
+
+// The rest of this file defines the terms that claims use.
 
 pub spec fn is_touching(
   contacts: [Contact],
@@ -55,10 +62,22 @@ pub spec fn changes_at(contacts: [Contact], unfitted: ContactSet, depth: Int) ->
   }
 }
 
-pub spec fn goes_deeper(steps: [Step]) -> Bool {
+// A stroke's step or a band's, for the terms that look only at its depth. Only they call its
+// member, but it isn't a `spec` one, since the band's proofs would then take much longer.
+pub trait AtDepth { step_depth(self) -> Int }
+
+pub Step is AtDepth {
+  fn step_depth(self) -> Int { @depth }
+}
+
+pub spec fn goes_deeper(steps: [any AtDepth]) -> Bool {
   every j in 0..steps.size {
-    every i in 0..j { steps[i].depth < steps[j].depth }
+    every i in 0..j { steps[i].step_depth() < steps[j].step_depth() }
   }
+}
+
+pub spec fn has_step_at(steps: [any AtDepth], depth: Int) -> Bool {
+  any step in steps { step.step_depth() == depth }
 }
 
 pub spec fn contains(outer: ContactSet, inner: ContactSet) -> Bool {
@@ -78,10 +97,6 @@ pub spec fn are_nested(steps: [Step]) -> Bool {
     contains(steps[j].touching, steps[j].wiped)
       and every i in 0..j { loses_nothing(steps[i], steps[j]) }
   }
-}
-
-pub spec fn has_step_at(steps: [Step], depth: Int) -> Bool {
-  any step in steps { step.depth == depth }
 }
 
 // There's one step, with the right sets, for each depth at which something changes, and no other.
