@@ -6,17 +6,16 @@ import ./design { Contact, Refusal }
 import ./pins { Pin }
 import ./sets { ContactSet }
 
-// What a design can be a list of.
-pub trait Drawn {
-  spec as_pin(self) -> Pin
-}
+// What a design can be a list of. Only these terms call its member, but it isn't a `spec` one,
+// since the proof of find_refusal would then take much longer.
+pub trait Drawn { as_pin(self) -> Pin }
 
 pub Pin is Drawn {
-  spec fn as_pin(self) -> Pin { self }
+  fn as_pin(self) -> Pin { self }
 }
 
 pub Contact is Drawn {
-  spec fn as_pin(self) -> Pin { Pin { contact: self, early: 0, late: 0 } }
+  fn as_pin(self) -> Pin { Pin { contact: self, early: 0, late: 0 } }
 }
 
 // A design of this size has a contact with this number, and it isn't left out.
