@@ -1,5 +1,18 @@
 // What a user of the package can rely on, stated about its public calls. This file is only here for
-// its proofs.
+// its proofs. Each section has its rules first, and then the terms that they use. A rule that takes
+// `unfitted` holds for the whole design and for every variant.
+//
+//   1. Accepting and refusing a design
+//   2. The margin report
+//   3. The stroke of contacts, from `sweep`
+//   4. The stroke of pins, from `sweep_pins`
+//   5. The band
+//   6. Printing
+//   7. JSON
+//
+// Other rules are claimed where they're kept. makeorder.stet has the order of faults, the order of
+// the report's rows, that the steps' sets are nested and that withdrawal is insertion in reverse.
+// sets.stet has the rules for making and reading a set.
 
 import json { Json }
 import ./bands { BandStep, band_loses_nothing, has_right_sets, wiped_are_touching }
@@ -12,84 +25,29 @@ import ./sets { ContactSet, no_contacts }
 import ./steps { Step, contains, is_right, is_touching, is_wiped, loses_nothing }
 import ./terms { is_part, is_sound, is_well_formed }
 
-// Wiped contacts are touching, and each signal that's touching has its ground, already wiped.
-spec fn is_safe(contacts: [Contact], step: Step) -> Bool {
-  contains(step.touching, step.wiped) and every n, contact in contacts {
-    if step.touching.has(n) and contact.role is :signal(ground) {
-      step.touching.has(ground) and step.wiped.has(ground)
-    }
-  }
-}
+// ---- 1. Accepting and refusing a design ----
 
-// Every contact is touching and wiped.
-spec fn is_seated(contacts: [Contact], step: Step) -> Bool {
-  every n in 0..contacts.size { step.touching.has(n) and step.wiped.has(n) }
-}
+// The limit that callers are told is the one that is_sound has.
+claim makeorder.max_contacts == 128
 
-pub fn insert(contacts: [Contact]) -> List<Step> {
-  claim succeeds == is_sound(contacts, no_contacts)
-  claim if succeeds {
-    every step in result { is_safe(contacts, step) }
+// A design with tolerances is accepted exactly when it has no other fault, and no part has an early
+// signal.
+pub fn check_every_part(pins: [Pin], unfitted: ContactSet) {
+  claim succeeds
+    == (is_well_formed(pins, unfitted) and every part: List<Contact> {
+      if is_part(pins, unfitted, part) { is_sound(part, unfitted) }
+    })
+
+  // A shortfall is the largest that any part has.
+  claim if fails refusal and refusal is :early_signal(fault) {
+    is_smallest_margin(pins, unfitted, fault.signal, fault.ground, -fault.shortfall)
   }
 
-  claim if succeeds {
-    every j in 0..result.size {
-      every i in 0..j { loses_nothing(result[i], result[j]) }
-    }
+  proof if is_well_formed(pins, unfitted) {
+    prove is_part(pins, unfitted, extreme_part(pins, unfitted, is_late_in_worst_part))
   }
 
-  claim if succeeds and contacts.size > 0 {
-    result.last() is some(deepest) and is_seated(contacts, deepest)
-  }
-
-  sweep(contacts).insertion
-}
-
-pub fn withdraw(contacts: [Contact]) -> List<Step> {
-  claim succeeds == is_sound(contacts, no_contacts)
-  claim if succeeds {
-    every step in result { is_safe(contacts, step) }
-  }
-
-  claim if succeeds and contacts.size > 0 {
-    result.first() is some(deepest) and is_seated(contacts, deepest)
-  }
-
-  sweep(contacts).withdrawal()
-}
-
-pub fn look_up(contacts: [Contact], depth: Int) -> Step {
-  claim succeeds == is_sound(contacts, no_contacts)
-  claim if succeeds {
-    result.depth == depth and is_right(contacts, no_contacts, result)
-  }
-
-  claim if succeeds { is_safe(contacts, result) }
-
-  sweep(contacts).at(depth)
-}
-
-pub fn push_deeper(contacts: [Contact], from: Int, to: Int) -> (Step, Step) {
-  require from <= to
-  claim succeeds == is_sound(contacts, no_contacts)
-  claim if succeeds {
-    is_right(contacts, no_contacts, result.0) and result.0.depth == from
-  }
-
-  claim if succeeds {
-    is_right(contacts, no_contacts, result.1) and result.1.depth == to
-  }
-
-  claim if succeeds { loses_nothing(result.0, result.1) }
-
-  (look_up(contacts, from), look_up(contacts, to))
-}
-
-pub fn matches_every_micrometre(contacts: [Contact]) -> Bool {
-  claim succeeds == is_sound(contacts, no_contacts)
-  claim if succeeds { result }
-
-  sweep(contacts).insertion == plain.find_steps(contacts, no_contacts)
+  _ = sweep_pins(pins, unfitted)
 }
 
 // A signal isn't called early for nothing. Had the plug been pushed in, it would have touched
@@ -108,24 +66,33 @@ pub fn is_exposed_as_reported(contacts: [Contact], depth: Int) -> Bool {
   true
 }
 
-// A design with tolerances is accepted exactly when it has no other fault, and no part has an early
-// signal.
-pub fn check_tolerances(pins: [Pin], unfitted: ContactSet) {
-  claim succeeds
-    == (is_well_formed(pins, unfitted) and every part: List<Contact> {
-      if is_part(pins, unfitted, part) { is_sound(part, unfitted) }
-    })
+pub fn is_band_refused_as_sweep_is(pins: [Pin], unfitted: ContactSet) -> Bool {
+  claim result
 
-  // A shortfall is the largest that any part has.
-  claim if fails refusal and refusal is :early_signal(fault) {
-    is_smallest_margin(pins, unfitted, fault.signal, fault.ground, -fault.shortfall)
+  var by_sweep: Refusal? = none, by_band: Refusal? = none
+  _ = sweep_pins(pins, unfitted) catch refusal { by_sweep = refusal }
+  _ = band(pins, unfitted) catch refusal { by_band = refusal }
+  by_band == by_sweep
+}
+
+// ---- 2. The margin report ----
+
+// Each worst margin is the smallest in any part, and no row names an unfitted contact.
+pub fn report_margins(pins: [Pin], unfitted: ContactSet) -> List<Margin> {
+  claim succeeds == is_well_formed(pins, unfitted)
+  claim if succeeds {
+    every row in result {
+      is_smallest_margin(pins, unfitted, row.signal, row.ground, row.worst)
+    }
   }
 
-  proof if is_well_formed(pins, unfitted) {
-    prove is_part(pins, unfitted, extreme_part(pins, unfitted, is_late_in_worst_part))
+  claim if succeeds {
+    every row in result {
+      not unfitted.has(row.signal) and not unfitted.has(row.ground)
+    }
   }
 
-  _ = sweep_pins(pins, unfitted)
+  margins(pins, unfitted)
 }
 
 // Some part really has this margin between the two contacts, and no part has a smaller one.
@@ -146,22 +113,94 @@ spec fn is_smallest_margin(
     }
 }
 
-pub fn report_margins(pins: [Pin], unfitted: ContactSet) -> List<Margin> {
-  claim succeeds == is_well_formed(pins, unfitted)
+// ---- 3. The stroke of contacts, from `sweep` ----
+
+// Each step is safe, going deeper loses no contact, and the last step has them all, wiped.
+pub fn insert_contacts(contacts: [Contact]) -> List<Step> {
+  claim succeeds == is_sound(contacts, no_contacts)
   claim if succeeds {
-    every row in result {
-      is_smallest_margin(pins, unfitted, row.signal, row.ground, row.worst)
-    }
+    every step in result { is_safe(contacts, step) }
   }
 
   claim if succeeds {
-    every row in result {
-      not unfitted.has(row.signal) and not unfitted.has(row.ground)
+    every j in 0..result.size {
+      every i in 0..j { loses_nothing(result[i], result[j]) }
     }
   }
 
-  margins(pins, unfitted)
+  claim if succeeds and contacts.size > 0 {
+    result.last() is some(deepest) and is_seated(contacts, deepest)
+  }
+
+  sweep(contacts).insertion
 }
+
+// Each step is safe on the way out too, starting from the one that has every contact.
+pub fn withdraw_contacts(contacts: [Contact]) -> List<Step> {
+  claim succeeds == is_sound(contacts, no_contacts)
+  claim if succeeds {
+    every step in result { is_safe(contacts, step) }
+  }
+
+  claim if succeeds and contacts.size > 0 {
+    result.first() is some(deepest) and is_seated(contacts, deepest)
+  }
+
+  sweep(contacts).withdrawal()
+}
+
+// At any depth, the sets are right and safe.
+pub fn look_up_contacts(contacts: [Contact], depth: Int) -> Step {
+  claim succeeds == is_sound(contacts, no_contacts)
+  claim if succeeds {
+    result.depth == depth and is_right(contacts, no_contacts, result)
+  }
+
+  claim if succeeds { is_safe(contacts, result) }
+
+  sweep(contacts).at(depth)
+}
+
+// Going deeper loses no contact, between any two depths.
+pub fn push_contacts_deeper(contacts: [Contact], from: Int, to: Int) -> (Step, Step) {
+  require from <= to
+  claim succeeds == is_sound(contacts, no_contacts)
+  claim if succeeds {
+    is_right(contacts, no_contacts, result.0) and result.0.depth == from
+  }
+
+  claim if succeeds {
+    is_right(contacts, no_contacts, result.1) and result.1.depth == to
+  }
+
+  claim if succeeds { loses_nothing(result.0, result.1) }
+
+  (look_up_contacts(contacts, from), look_up_contacts(contacts, to))
+}
+
+// The sweep that jumps between changes gives the steps that checking every micrometre does.
+pub fn matches_every_micrometre(contacts: [Contact]) -> Bool {
+  claim succeeds == is_sound(contacts, no_contacts)
+  claim if succeeds { result }
+
+  sweep(contacts).insertion == plain.find_steps(contacts, no_contacts)
+}
+
+// Wiped contacts are touching, and each signal that's touching has its ground, already wiped.
+spec fn is_safe(contacts: [Contact], step: Step) -> Bool {
+  contains(step.touching, step.wiped) and every n, contact in contacts {
+    if step.touching.has(n) and contact.role is :signal(ground) {
+      step.touching.has(ground) and step.wiped.has(ground)
+    }
+  }
+}
+
+// Every contact is touching and wiped.
+spec fn is_seated(contacts: [Contact], step: Step) -> Bool {
+  every n in 0..contacts.size { step.touching.has(n) and step.wiped.has(n) }
+}
+
+// ---- 4. The stroke of pins, from `sweep_pins` ----
 
 // Tolerances don't change an accepted design's stroke, so all that's proved of `sweep` holds of it.
 pub fn is_stroke_as_drawn(pins: [Pin]) -> Bool {
@@ -169,6 +208,46 @@ pub fn is_stroke_as_drawn(pins: [Pin]) -> Bool {
   claim if succeeds { result }
 
   sweep_pins(pins).insertion == sweep(pins.map(pin => pin.contact)).insertion
+}
+
+// Each step follows the drawing, and is safe.
+pub fn insert_pins(pins: [Pin], unfitted: ContactSet) -> List<Step> {
+  claim succeeds == is_sound(pins, unfitted)
+  claim if succeeds {
+    every step in result { follows_drawing(pins, unfitted, step) }
+  }
+
+  // Leaving a contact out never leaves a signal without its ground.
+  claim if succeeds {
+    every step in result { is_safe(pins.map(pin => pin.contact), step) }
+  }
+
+  sweep_pins(pins, unfitted).insertion
+}
+
+// At any depth, the sets follow the drawing, and are safe.
+pub fn look_up_pins(pins: [Pin], unfitted: ContactSet, depth: Int) -> Step {
+  claim succeeds == is_sound(pins, unfitted)
+  claim if succeeds {
+    result.depth == depth and follows_drawing(pins, unfitted, result)
+  }
+
+  claim if succeeds { is_safe(pins.map(pin => pin.contact), result) }
+
+  sweep_pins(pins, unfitted).at(depth)
+}
+
+// The stroke has a step at a depth exactly when one of its sets was different 1 µm shallower.
+pub fn stroke_has_steps_just_at_changes(pins: [Pin], unfitted: ContactSet, depth: Int) -> Bool {
+  require depth > Int.min_value()
+  claim succeeds == is_sound(pins, unfitted)
+  claim if succeeds { result }
+
+  stroke = sweep_pins(pins, unfitted)
+  before = stroke.at(depth - 1)
+  here = stroke.at(depth)
+
+  stroke.insertion.any(step => step.depth == depth) == (here != Step { ..before, depth })
 }
 
 // Each fitted contact is in the sets just where its own drawing says, under its own number, and an
@@ -184,51 +263,79 @@ spec fn follows_drawing(pins: [Pin], unfitted: ContactSet, step: Step) -> Bool {
   }
 }
 
-pub fn insert_variant(pins: [Pin], unfitted: ContactSet) -> List<Step> {
+// ---- 5. The band ----
+
+// Each step has the sets that checking every part would give, is safe, and has no unfitted contact.
+pub fn insert_band(pins: [Pin], unfitted: ContactSet) -> List<BandStep> {
   claim succeeds == is_sound(pins, unfitted)
   claim if succeeds {
-    every step in result { follows_drawing(pins, unfitted, step) }
+    every step in result {
+      matches_every_part(pins, unfitted, step) and is_surely_safe(pins, step)
+    }
   }
 
-  // Leaving a contact out never leaves a signal without its ground.
   claim if succeeds {
-    every step in result { is_safe(pins.map(pin => pin.contact), step) }
+    every step in result { leaves_out(unfitted, step) }
   }
 
-  sweep_pins(pins, unfitted).insertion
+  // Its last step is deep enough for every part.
+  claim every n in 0..pins.size {
+    if succeeds and not unfitted.has(n) {
+      result.last() is some(deepest) and deepest.surely_wiped.has(n)
+    }
+  }
+
+  steps = band(pins, unfitted).insertion
+  prove every step in steps { matches_every_part(pins, unfitted, step) } by {
+    right_sets_match_every_part(pins, unfitted, step)
+  }
+
+  steps
 }
 
-pub fn look_up_variant(pins: [Pin], unfitted: ContactSet, depth: Int) -> Step {
+// The same holds at any depth.
+pub fn look_up_band(pins: [Pin], unfitted: ContactSet, depth: Int) -> BandStep {
   claim succeeds == is_sound(pins, unfitted)
   claim if succeeds {
-    result.depth == depth and follows_drawing(pins, unfitted, result)
+    result.depth == depth and has_right_sets(pins, unfitted, result)
   }
 
-  claim if succeeds { is_safe(pins.map(pin => pin.contact), result) }
+  claim if succeeds {
+    matches_every_part(pins, unfitted, result) and is_surely_safe(pins, result)
+  }
 
-  sweep_pins(pins, unfitted).at(depth)
+  claim if succeeds { leaves_out(unfitted, result) }
+
+  step = band(pins, unfitted).at(depth)
+  proof right_sets_match_every_part(pins, unfitted, step)
+  step
 }
 
-// The stroke has a step at a depth exactly when one of its sets was different 1 µm shallower.
-pub fn variant_has_steps_just_at_changes(pins: [Pin], unfitted: ContactSet, depth: Int) -> Bool {
+// Going deeper loses no contact from any of the four sets, between any two depths.
+pub fn push_band_deeper(
+  pins: [Pin],
+  unfitted: ContactSet,
+  from: Int,
+  to: Int,
+) -> (BandStep, BandStep) {
+  require from <= to
+  claim succeeds == is_sound(pins, unfitted)
+  claim if succeeds { band_loses_nothing(result.0, result.1) }
+
+  (look_up_band(pins, unfitted, from), look_up_band(pins, unfitted, to))
+}
+
+// The band has a step at a depth exactly when one of its sets was different 1 µm shallower.
+pub fn band_has_steps_just_at_changes(pins: [Pin], unfitted: ContactSet, depth: Int) -> Bool {
   require depth > Int.min_value()
   claim succeeds == is_sound(pins, unfitted)
   claim if succeeds { result }
 
-  stroke = sweep_pins(pins, unfitted)
-  before = stroke.at(depth - 1)
-  here = stroke.at(depth)
+  steps = band(pins, unfitted).insertion
+  before = look_up_band(pins, unfitted, depth - 1)
+  here = look_up_band(pins, unfitted, depth)
 
-  stroke.insertion.any(step => step.depth == depth) == (here != Step { ..before, depth })
-}
-
-pub fn is_band_refused_as_sweep_is(pins: [Pin], unfitted: ContactSet) -> Bool {
-  claim result
-
-  var by_sweep: Refusal? = none, by_band: Refusal? = none
-  _ = sweep_pins(pins, unfitted) catch refusal { by_sweep = refusal }
-  _ = band(pins, unfitted) catch refusal { by_band = refusal }
-  by_band == by_sweep
+  steps.any(step => step.depth == depth) == (here != BandStep { ..before, depth })
 }
 
 // The four sets are just what checking every part would give.
@@ -278,78 +385,7 @@ proof fn right_sets_match_every_part(pins: [Pin], unfitted: ContactSet, step: Ba
     and is_part(pins, unfitted, extreme_part(pins, unfitted, is_late: _ => true))
 }
 
-pub fn insert_band(pins: [Pin], unfitted: ContactSet) -> List<BandStep> {
-  claim succeeds == is_sound(pins, unfitted)
-  claim if succeeds {
-    every step in result {
-      matches_every_part(pins, unfitted, step) and is_surely_safe(pins, step)
-    }
-  }
-
-  claim if succeeds {
-    every step in result { leaves_out(unfitted, step) }
-  }
-
-  // Its last step is deep enough for every part.
-  claim every n in 0..pins.size {
-    if succeeds and not unfitted.has(n) {
-      result.last() is some(deepest) and deepest.surely_wiped.has(n)
-    }
-  }
-
-  steps = band(pins, unfitted).insertion
-  prove every step in steps { matches_every_part(pins, unfitted, step) } by {
-    right_sets_match_every_part(pins, unfitted, step)
-  }
-
-  steps
-}
-
-pub fn look_up_band(pins: [Pin], unfitted: ContactSet, depth: Int) -> BandStep {
-  claim succeeds == is_sound(pins, unfitted)
-  claim if succeeds {
-    result.depth == depth and has_right_sets(pins, unfitted, result)
-  }
-
-  claim if succeeds {
-    matches_every_part(pins, unfitted, result) and is_surely_safe(pins, result)
-  }
-
-  claim if succeeds { leaves_out(unfitted, result) }
-
-  step = band(pins, unfitted).at(depth)
-  proof right_sets_match_every_part(pins, unfitted, step)
-  step
-}
-
-pub fn push_band_deeper(
-  pins: [Pin],
-  unfitted: ContactSet,
-  from: Int,
-  to: Int,
-) -> (BandStep, BandStep) {
-  require from <= to
-  claim succeeds == is_sound(pins, unfitted)
-  claim if succeeds { band_loses_nothing(result.0, result.1) }
-
-  (look_up_band(pins, unfitted, from), look_up_band(pins, unfitted, to))
-}
-
-// The band has a step at a depth exactly when one of its sets was different 1 µm shallower.
-pub fn has_steps_just_at_changes(pins: [Pin], unfitted: ContactSet, depth: Int) -> Bool {
-  require depth > Int.min_value()
-  claim succeeds == is_sound(pins, unfitted)
-  claim if succeeds { result }
-
-  steps = band(pins, unfitted).insertion
-  before = look_up_band(pins, unfitted, depth - 1)
-  here = look_up_band(pins, unfitted, depth)
-
-  steps.any(step => step.depth == depth) == (here != BandStep { ..before, depth })
-}
-
-// The limit that callers are told is the one that is_sound has.
-claim makeorder.max_contacts == 128
+// ---- 6. Printing ----
 
 // A set prints as the list of its contacts' numbers.
 pub proof fn set_prints_its_numbers(set: ContactSet) { claim "{set}" == "{set.numbers()}" }
@@ -366,6 +402,8 @@ pub proof fn refusal_prints_its_fault(refusal: Refusal) {
       "signal {fault.signal} touches {fault.shortfall} µm before ground {fault.ground} is wiped"
   }
 }
+
+// ---- 7. JSON ----
 
 // A caller's record that holds each kind of answer.
 pub data Saved is Json { set: ContactSet, step: Step, band_step: BandStep, refusal: Refusal }
