@@ -107,11 +107,11 @@ fn list_changes(contacts: [Contact], unfitted: ContactSet) -> List<Change> {
 
     if unfitted.has(number) { continue }
 
-    touch = find_or_add(edit changes, edit recent, contact.touch_depth)
-    changes[touch].touching = changes[touch].touching.including(number)
+    touch_index = find_or_add(edit changes, edit recent, contact.touch_depth)
+    changes[touch_index].touching = changes[touch_index].touching.including(number)
 
-    wipe = find_or_add(edit changes, edit recent, contact.wiped_depth())
-    changes[wipe].wiped = changes[wipe].wiped.including(number)
+    wiped_index = find_or_add(edit changes, edit recent, contact.wiped_depth())
+    changes[wiped_index].wiped = changes[wiped_index].wiped.including(number)
   }
 
   changes

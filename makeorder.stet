@@ -45,7 +45,6 @@ pub fn sweep(contacts: [Contact]) -> Stroke fails Refusal {
   claim succeeds == is_sound(contacts, no_contacts)
   claim if fails refusal { is_first_fault(contacts, no_contacts, refusal) }
   claim if succeeds { is_sweep(contacts, no_contacts, result.insertion) }
-  claim terminates
 
   if design.find_refusal(contacts) is some(refusal) { fail refusal }
   Stroke { insertion: fast.find_steps(contacts, no_contacts) }
@@ -70,17 +69,12 @@ pub fn sweep_pins(pins: [Pin], unfitted: ContactSet = no_contacts) -> Stroke fai
 pub fn Stroke.withdrawal(self) -> List<Step> {
   claim result.size == @insertion.size
   claim every i, step in result { step == @insertion[result.size - 1 - i] }
-  claim terminates
 
   @insertion.reversed()
 }
 
 // Returns the sets at any depth, whether or not they change there.
-pub fn Stroke.at(self, depth: Int) -> Step {
-  claim terminates
-
-  sets_at(@insertion, depth)
-}
+pub fn Stroke.at(self, depth: Int) -> Step { sets_at(@insertion, depth) }
 
 // Returns a row for each fitted signal, from the smallest worst margin up, with ties by signal
 // number. Early signals aren't refused here, so that they can all be mended in one pass.

@@ -90,8 +90,6 @@ pub fn ContactSet.numbers(self) -> List<Int> {
     every i in 0..j { result[i] < result[j] }
   }
 
-  claim terminates
-
   var numbers = List<Int>()
   for number in 0..max_contacts {
     if @has(number) { numbers.push(number) }

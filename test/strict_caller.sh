@@ -22,8 +22,10 @@ import connectors/makeorder { BandStep, Contact, ContactNumber, ContactSet, Pin,
 
 data Saved is Json { set: ContactSet, stroke: List<Step>, band: List<BandStep>, refusal: Refusal }
 
-// Makes every public call, on a design and numbers about which nothing is known.
-fn use_everything(contacts: [Contact], depth: Int, number: Int) -> Text {
+// Between them, these functions and main make every public call, on designs and numbers about which
+// nothing is known.
+
+fn use_contacts(contacts: [Contact], depth: Int, number: Int) -> Text {
   stroke = makeorder.sweep(contacts) catch refusal { return "{refusal}" }
   step = stroke.at(depth)
   var set = step.touching.difference(step.wiped).union(step.wiped)
@@ -60,7 +62,7 @@ fn use_json(text: Str) -> Text {
 fn main() {
   for arg in Env.args() { Console.print(use_json("{arg}")) }
   [a, b, c] = Env.args().filter_map(arg => arg.to_int()) else return
-  Console.print(use_everything([Contact.ground(a, b), Contact.signal(a, b, c)], a, b))
+  Console.print(use_contacts([Contact.ground(a, b), Contact.signal(a, b, c)], a, b))
   Console.print(use_tolerances([Pin.ground(a, b, c, a), Pin.signal(a, b, c, b, c)], a))
   Console.print(use_variant([Pin.ground(a, b, c, a), Pin.signal(a, b, c, b, c)], [b, c], a))
   Console.print(use_unchecked_numbers([a, b, c]))
