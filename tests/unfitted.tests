@@ -8,7 +8,6 @@ import ./answers {
 }
 import ./designs { any_small_design, any_unfitted, stranded_signal }
 
-// The README shows this design, with contact 2 unfitted.
 const housing = [
   Pin.ground(200, 600),
   Pin.signal(800, 500, ground: 0),
